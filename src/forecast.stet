@@ -1,0 +1,148 @@
+// Works out what a signal could do, if it were sent to the process at the time of a sample.
+import ./sample { Sample, Thread }
+import ./signals { Signal, sigkill, sigstop }
+
+pub table Outcome | phrase: Str                          | is_harmful: Bool = false {
+  kills           | "kills the process"                  | true
+  dumps_core      | "kills the process with a core dump" | true
+  stops           | "stops the process"                  | true
+  handled         | "runs the handler"
+  accepted        | "is taken by sigwait"
+  read            | "is read from a descriptor"
+  discarded       | "is discarded"
+  waits           | "waits"
+}
+
+// `unknown` means that the descriptors couldn't be read.
+pub type DescriptorStatus = absent | reliable | unreliable | unknown
+
+pub type Risk =
+  | safe
+  // A thread in sigwait may be waiting for the signal, or else leaves it free to do harm.
+  | unclear
+  // A thread can take the signal, so that its descriptor never gets it.
+  | bypass
+  // A thread lets the signal kill or stop the process.
+  | harm
+
+pub data Forecast { outcomes: List<Outcome>, descriptor: DescriptorStatus, risk: Risk }
+
+// What happens if the signal is delivered to this thread.
+fn delivery(thread: Thread, signal: Signal) -> Outcome {
+  if thread.caught.has(signal) { return :handled }
+  if thread.ignored.has(signal) { return :discarded }
+  if thread.is_in_init and signal != sigkill and signal != sigstop { return :discarded }
+  match signals.default_action(signal) {
+    :terminate => :kills
+    :dump_core => :dumps_core
+    :stop => :stops
+    :discard => :discarded
+  }
+}
+
+// Linux drops an ignored signal as it's sent unless the main thread blocks it, and goes by that
+// thread's mask even after it has exited.
+pub fn can_take(thread: Thread, signal: Signal) -> Bool {
+  not thread.blocked.has(signal)
+    and (thread.state != :exited or delivery(thread, signal) == :discarded)
+}
+
+// Whether this thread is one that gives the signal this risk, in a sample where it has that risk.
+pub fn is_to_blame(thread: Thread, signal: Signal, risk: Risk) -> Bool {
+  claim if thread.blocked.has(signal) { not result }
+
+  can_take(thread, signal) and match risk {
+    :harm => delivery(thread, signal).is_harmful and thread.state != :in_sigwait
+    :unclear => delivery(thread, signal).is_harmful and thread.state == :in_sigwait
+    :bypass => true
+    :safe => false
+  }
+}
+
+fn descriptor_status(sample: Sample, signal: Signal) -> DescriptorStatus {
+  if sample.descriptors is none { return :unknown }
+  if not sample.has_descriptor(signal) { return :absent }
+  if sample.threads.all(thread => thread.blocked.has(signal)) { :reliable } else { :unreliable }
+}
+
+fn risk_of(sample: Sample, signal: Signal) -> Risk {
+  threads = sample.threads
+  if threads.any(thread => is_to_blame(thread, signal, :harm)) { return :harm }
+  if sample.has_descriptor(signal) and threads.any(thread => is_to_blame(thread, signal, :bypass)) {
+    return :bypass
+  }
+
+  if threads.any(thread => is_to_blame(thread, signal, :unclear)) { :unclear } else { :safe }
+}
+
+// A stopped thread takes nothing but SIGKILL until it's continued.
+fn takes_at_once(thread: Thread, signal: Signal) -> Bool {
+  can_take(thread, signal) and (thread.state != :stopped or signal == sigkill)
+}
+
+fn is_possible(outcome: Outcome, sample: Sample, signal: Signal) -> Bool {
+  threads = sample.threads
+  match outcome {
+    :kills | :dumps_core | :stops | :handled | :discarded =>
+      threads.any(thread => can_take(thread, signal) and delivery(thread, signal) == outcome)
+    :accepted => signal != sigkill
+      and signal != sigstop
+      and threads.any(thread => can_take(thread, signal) and thread.state == :in_sigwait)
+    :read => sample.has_descriptor(signal)
+    :waits =>
+      not sample.has_descriptor(signal) and not threads.any(thread => takes_at_once(thread, signal))
+  }
+}
+
+// A live thread leaves the signal unblocked, and nothing stands between it and its default action.
+spec fn is_exposed(thread: Thread, signal: Signal) -> Bool {
+  thread.state != :exited
+    and not thread.blocked.has(signal)
+    and not thread.caught.has(signal)
+    and not thread.ignored.has(signal)
+    and not thread.is_in_init
+}
+
+pub fn of(sample: Sample, signal: Signal) -> Forecast {
+  // A descriptor is reliable just when there is one, and every observed thread blocks the signal.
+  claim (result.descriptor == :reliable)
+    == (sample.descriptors is some(all)
+      and (any descriptor in all { descriptor.signals.has(signal) })
+      and (every thread in sample.threads { thread.blocked.has(signal) }))
+
+  // Nothing else can become of a signal whose descriptor is reliable.
+  claim if result.descriptor == :reliable {
+    result.risk == :safe
+      and every outcome: Outcome { result.outcomes.has(outcome) == (outcome == :read) }
+  }
+
+  // One exposed thread is enough for a warning, whatever the others do, and it gets the blame.
+  claim every thread in sample.threads {
+    if is_exposed(thread, signal) and signals.default_action(signal) != :discard {
+      result.risk != :safe
+        and (if signals.default_action(signal) == :terminate { result.outcomes.has(:kills) })
+        and (if signals.default_action(signal) == :dump_core { result.outcomes.has(:dumps_core) })
+        and (if thread.state != :in_sigwait {
+          result.risk == :harm and is_to_blame(thread, signal, :harm)
+        })
+    }
+  }
+
+  // No signal that could do harm is called safe, and no warning comes without a thread to name.
+  claim every outcome in result.outcomes {
+    if outcome.is_harmful { result.risk != :safe }
+  }
+
+  claim if result.risk != :safe {
+    any thread in sample.threads { is_to_blame(thread, signal, result.risk) }
+  }
+
+  // Something always becomes of a signal.
+  claim any outcome: Outcome { result.outcomes.has(outcome) }
+
+  Forecast {
+    outcomes: Outcome.all.filter(outcome => is_possible(outcome, sample, signal)),
+    descriptor: descriptor_status(sample, signal),
+    risk: risk_of(sample, signal),
+  }
+}
