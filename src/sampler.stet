@@ -1,0 +1,166 @@
+// Takes samples of one process from /proc. Threads and descriptors may go at any point in a sample.
+import io
+import ./procfs { Stat, Status }
+import ./sample { Descriptor, Sample, Thread }
+import ./signals { SignalSet }
+
+pub table Refusal | message: LogLine {
+  no_process      | "there's no such process"
+  only_a_thread   | "that's the ID of a thread, and not of a process"
+  kernel_thread   | "that's a kernel thread"
+}
+
+Refusal is Shown {
+  fn text(self) -> LogLine { @message }
+}
+
+pub type Reading =
+  | seen(Sample)
+  // The process changed under the sample, as when it's exiting, so there's nothing to trust.
+  | unsettled
+  | ended
+
+pub type Sampler {
+  pub readonly process_id: Int,
+  pub readonly name: Text,
+  pub readonly started: Duration,  // after boot
+  // The threads of the last sample, each with the mask that it had when last seen in sigwait.
+  known: Map<Int, SignalSet?> = Map(),
+}
+
+pub fn Sampler.open(process_id: Int) -> Sampler {
+  stat = read_stat(process_id) else fail Refusal.no_process
+  if stat.is_kernel_thread { fail Refusal.kernel_thread }
+  status = read_status(process_id, process_id) else fail Refusal.no_process
+  if status.process_id != process_id { fail Refusal.only_a_thread }
+  Sampler { process_id, name: stat.name, started: stat.started }
+}
+
+pub fn Sampler.next(edit self) -> Reading {
+  sample = @read_sample()
+
+  // This comes last, so that nothing is kept from another process that has taken over the ID.
+  stat = read_stat(@process_id) else return :ended
+  if stat.started != @started or stat.has_ended { return :ended }
+  @name = stat.name
+  :seen(sample else return :unsettled)
+}
+
+fn Sampler.read_sample(edit self) -> Sample? {
+  // An exited thread lists no descriptors, so they're read through one that's alive before and
+  // after. They're read before the masks because a program blocks a signal before it opens a
+  // descriptor for it, and an older mask would make that look unreliable.
+  witness = try @find_live_thread()
+  descriptors = read_descriptors(@process_id, witness)
+
+  var statuses = List<Status>()
+  for id in @thread_ids() {
+    var status = read_status(@process_id, id) else continue
+    if status.thread.state == :exited and id != @process_id { continue }
+    if @is_in_sigwait(status) { status.thread.state = :in_sigwait }
+    statuses.push(status)
+  }
+
+  threads = statuses.map(status => status.thread)
+  if not threads.any(thread => thread.id == witness and thread.state != :exited) { return none }
+  @known = Map.of(threads, thread => (thread.id, @sigwait_mask(thread)))
+
+  var process_pending = SignalSet {}
+  for status in statuses {
+    process_pending = process_pending.union(status.process_pending)
+  }
+
+  Sample {
+    threads,
+    process_pending,
+    descriptors,
+    is_traced: statuses.any(status => status.is_traced),
+    has_missed_threads: statuses.any(status => status.thread_count > statuses.size),
+  }
+}
+
+fn Sampler.find_live_thread(self) -> Int? {
+  if is_alive(@process_id, @process_id) { return @process_id }
+  for id in @thread_ids() {
+    if is_alive(@process_id, id) { return id }
+  }
+
+  none
+}
+
+// A listing can skip live threads if others exit meanwhile, so the known ones are always included.
+fn Sampler.thread_ids(self) -> List<Int> {
+  folder: Path = "/proc/{@process_id}/task"
+  names = io.list_names(folder) catch e {
+    fail_unless_gone(folder, e)
+    []
+  }
+
+  var ids = names.filter_map(name => name.to_int()) + @known.keys()
+  ids.sort()
+  ids.dedup()
+  ids
+}
+
+fn Sampler.is_in_sigwait(self, status: Status) -> Bool {
+  thread = status.thread
+  if thread.state != :active { return false }
+  if not status.is_running and sleeping_place(@process_id, thread.id) is some(place) {
+    return place.contains("sigtimedwait")
+  }
+
+  // A thread that's waking from sigwait, or entering it, has its mask but isn't asleep.
+  @last_sigwait_mask(thread.id) == thread.blocked
+}
+
+fn Sampler.last_sigwait_mask(self, id: Int) -> SignalSet? { try @known.get(id) }
+
+fn Sampler.sigwait_mask(self, thread: Thread) -> SignalSet? {
+  if thread.state == :in_sigwait { thread.blocked } else { @last_sigwait_mask(thread.id) }
+}
+
+// The kernel function that the thread is asleep in. Returns none if it's awake, or if the kernel
+// won't say, and then the thread is judged by its mask.
+fn sleeping_place(process_id: Int, id: Int) -> List<u8>? {
+  place = io.read("/proc/{process_id}/task/{id}/wchan") catch _ { return none }
+  if place == "0".bytes { none } else { place }
+}
+
+// Returns none unless all of the descriptors that are still open could be read.
+fn read_descriptors(process_id: Int, id: Int) -> List<Descriptor>? {
+  folder: Path = "/proc/{process_id}/task/{id}/fdinfo"
+  names = io.list_names(folder) catch _ { return none }
+
+  var descriptors = List<Descriptor>()
+  for number in names.filter_map(name => name.to_int()) {
+    file = read_unless_gone("{folder}/{number}") catch _ { return none }
+    signals = procfs.parse_descriptor(file else continue) else continue
+    descriptors.push(Descriptor { number, signals })
+  }
+
+  descriptors
+}
+
+fn is_alive(process_id: Int, id: Int) -> Bool {
+  read_status(process_id, id) is some(status) and status.thread.state != :exited
+}
+
+fn read_status(process_id: Int, id: Int) -> Status? {
+  procfs.parse_status(try read_unless_gone("/proc/{process_id}/task/{id}/status"))
+}
+
+fn read_stat(process_id: Int) -> Stat? {
+  procfs.parse_stat(try read_unless_gone("/proc/{process_id}/stat"))
+}
+
+fn read_unless_gone(path: Path) -> List<u8>? {
+  io.read(path) catch e {
+    fail_unless_gone(path, e)
+    return none
+  }
+}
+
+// If a thread goes while its file is open, the read fails with ESRCH, which isn't `:missing`.
+fn fail_unless_gone(path: Path, failure: io.Error) {
+  if failure.reason != :missing and io.exists(path) { fail failure }
+}

@@ -1,0 +1,111 @@
+import system { FakeDisk }
+import ./fake_proc
+
+const hup = SignalSet.of([1])
+const usr1 = SignalSet.of([10])
+const main_thread = Thread { id: 100, name: "gateway", blocked: hup }
+const worker = Thread { id: 101, name: "worker", pending: usr1 }
+
+fn disk() -> FakeDisk {
+  var fake = FakeDisk.new()
+  fake.files["/proc/100/stat"] = fake_proc.stat()
+  for thread in [main_thread, worker] {
+    folder = "/proc/100/task/{thread.id}"
+    fake.files["{folder}/status"] = fake_proc.status(thread, hup, 2)
+    fake.files["{folder}/fdinfo/0"] = fake_proc.ordinary_descriptor.bytes
+    fake.files["{folder}/fdinfo/3"] = fake_proc.signal_descriptor(hup)
+  }
+
+  fake
+}
+
+with Fs, Disk, FileInfo, FileControl = disk()
+
+fn set_thread(thread: Thread) {
+  Fs.files["/proc/100/task/{thread.id}/status"] = fake_proc.status(thread, hup, 2)
+}
+
+fn sample_of(edit sampler: Sampler) -> Sample {
+  :seen(sample) = sampler.next() else panic("the process is settled")
+  sample
+}
+
+fn one_sample() -> Sample {
+  var sampler = Sampler.open(100)
+  sample_of(edit sampler)
+}
+
+test "a sample has every thread and signal descriptor" {
+  expect one_sample() == Sample {
+    threads: [main_thread, worker],
+    process_pending: hup,
+    descriptors: [Descriptor { number: 3, signals: hup }],
+  }
+}
+
+test "only a user process can be opened" {
+  expect Sampler.open(99) fails Refusal.no_process
+
+  Fs.files["/proc/101/stat"] = fake_proc.stat()
+  Fs.files["/proc/101/task/101/status"] = fake_proc.status(worker)
+  expect Sampler.open(101) fails Refusal.only_a_thread
+
+  Fs.files["/proc/100/stat"] = fake_proc.stat(flags: 0x20_0000)
+  expect Sampler.open(100) fails Refusal.kernel_thread
+}
+
+test "a process has ended once it's a zombie, or its ID is reused or gone" {
+  var sampler = Sampler.open(100)
+  Fs.files["/proc/100/stat"] = each(fake_proc.stat(state: "Z"), fake_proc.stat(ticks: 5))
+  expect sampler.next() == :ended
+  io.remove_tree("/proc/100")
+  expect sampler.next() == :ended
+}
+
+test "a thread that goes during a sample is left out, and the sample says so" {
+  if each(true, false) {
+    io.remove("/proc/100/task/101/status")
+  } else {
+    set_thread(Thread { ..worker, state: :exited })
+  }
+
+  sample = one_sample()
+  expect sample.threads == [main_thread] and sample.has_missed_threads
+}
+
+test "a thread that can't be read isn't taken to have gone" {
+  Fs.denied = ["/proc/100/task/101/status"]
+  expect one_sample() fails io.Error { reason: :denied, .. }
+}
+
+test "descriptors that can't be read are unknown" {
+  Fs.denied = [each("/proc/100/task/100/fdinfo", "/proc/100/task/100/fdinfo/0")]
+  expect one_sample().descriptors is none
+}
+
+test "descriptors are read through a live thread" {
+  exited = Thread { ..main_thread, state: :exited }
+  set_thread(exited)
+  io.remove("/proc/100/task/100/fdinfo/3")
+  sample = one_sample()
+  expect sample.threads == [exited, worker] and sample.has_descriptor(1)
+
+  set_thread(Thread { ..worker, state: :exited })
+  var sampler = Sampler.open(100)
+  expect sampler.next() == :unsettled
+}
+
+fn worker_state(edit sampler: Sampler, blocked: SignalSet, place: Str) -> sample.ThreadState {
+  set_thread(Thread { ..worker, blocked })
+  Fs.files["/proc/100/task/101/wchan"] = place.bytes
+  sample_of(edit sampler).threads[1].state
+}
+
+test "a thread is still in sigwait if it's awake with the mask that it had there" {
+  var sampler = Sampler.open(100)
+  expect worker_state(edit sampler, usr1, "0") == :active
+  expect worker_state(edit sampler, usr1, "do_sigtimedwait.isra.0") == :in_sigwait
+  expect worker_state(edit sampler, usr1.union(hup), "0") == :active
+  expect worker_state(edit sampler, usr1, "0") == :in_sigwait
+  expect worker_state(edit sampler, usr1, "do_poll") == :active
+}
