@@ -1,0 +1,125 @@
+// All that has been seen of a process, and the timelines and windows that follow from it.
+import ./coverage { Coverage }
+import ./forecast { Forecast, Risk }
+import ./periods { Pass, Period, Run, Tracker }
+import ./sample { Descriptor, Sample, Thread }
+import ./signals { Signal, SignalSet }
+
+pub data ThreadName { id: Int, name: Text }
+
+// A thread that played a part in a period, and the first and last samples in which it did.
+pub data Sighting { thread: ThreadName, first: Pass, last: Pass }
+
+// A period in which a signal's forecast stayed the same, with the threads that could take it.
+pub data Span { forecast: Forecast, period: Period, takers: List<Sighting> }
+
+// A period in which a signal was at risk, with the threads to blame.
+pub data Window { risk: Risk, period: Period, culprits: List<Sighting> }
+
+pub data ThreadSignal { thread: ThreadName, signal: Signal }
+
+pub type History {
+  pub readonly coverage: Coverage = Coverage.new(),
+  pub readonly descriptors: Tracker<Descriptor> = Tracker.new(),
+  pub readonly process_pending: Tracker<Signal> = Tracker.new(),
+  pub readonly thread_pending: Tracker<ThreadSignal> = Tracker.new(),
+  // Threads are stored once, and only matched with each signal's periods when those are asked for.
+  threads: Tracker<Thread> = Tracker.new(),
+  forecasts: Map<Signal, Tracker<Forecast>>,
+}
+
+pub fn History.new(followed: SignalSet) -> History {
+  History { forecasts: Map.of(followed.list(), signal => (signal, Tracker<Forecast>.new())) }
+}
+
+fn name_of(thread: Thread) -> ThreadName { ThreadName { id: thread.id, name: thread.name } }
+
+pub fn History.add(edit self, sample: Sample, start: Duration, end: Duration) {
+  pass = Pass { number: @coverage.samples, start, end }
+  @coverage.add(sample, pass)
+  @threads.observe(sample.threads, pass)
+  @descriptors.observe(sample.descriptors else [], pass)
+  @process_pending.observe(sample.process_pending.list(), pass)
+  @thread_pending.observe(sample.threads.flat_map(pending_for), pass)
+  for signal, edit tracker in @forecasts { tracker.observe([forecast.of(sample, signal)], pass) }
+}
+
+fn pending_for(thread: Thread) -> List<ThreadSignal> {
+  thread.pending.list().map(signal => ThreadSignal { thread: name_of(thread), signal })
+}
+
+// The signals that the process ever had a handler or a descriptor for.
+pub fn History.prepared_for(self) -> SignalSet {
+  var found = SignalSet {}
+  for run in @threads.runs() { found = found.union(run.value.caught) }
+  for run in @descriptors.runs() { found = found.union(run.value.signals) }
+  found
+}
+
+// Returns nothing for a signal that wasn't followed.
+pub fn History.forecasts_of(self, signal: Signal) -> List<Run<Forecast>> {
+  @forecasts.get(signal)?.runs() else []
+}
+
+pub fn History.timeline(self, signal: Signal) -> List<Span> {
+  runs = @forecasts_of(signal)
+  takers = @sightings(runs, (thread, _) => forecast.can_take(thread, signal))
+  List.filled_by(runs.size, at => Span {
+    forecast: runs[at].value,
+    period: runs[at].period,
+    takers: takers[at],
+  })
+}
+
+pub fn History.windows(self, signal: Signal) -> List<Window> {
+  // A window stays open while the risk lasts, even if the outcomes change.
+  var runs = List<Run<Risk>>()
+  for run in @forecasts_of(signal) {
+    if edit runs.last() is some(open) and open.value == run.value.risk {
+      open.period = Period { ..open.period, last: run.period.last, next: run.period.next }
+    } else {
+      runs.push(Run { value: run.value.risk, period: run.period })
+    }
+  }
+
+  runs.retain(run => run.value != :safe)
+  culprits = @sightings(runs, (thread, risk) => forecast.is_to_blame(thread, signal, risk))
+  List.filled_by(runs.size, at => Window {
+    risk: runs[at].value,
+    period: runs[at].period,
+    culprits: culprits[at],
+  })
+}
+
+// For each of these runs, which are in order and don't overlap, finds the threads that had a part
+// in it. They're listed in the order that they took it up, and then by ID.
+fn History.sightings<T>(
+  self,
+  runs: [Run<T>],
+  has_part: fn(Thread, T) -> Bool,
+) -> List<List<Sighting>> {
+  var found = List.filled(runs.size, Map<ThreadName, Sighting>())
+  for stint in @threads.runs() {
+    from = runs.partition_point(run => run.period.last.number < stint.period.first.number)
+    for at in from..runs.size {
+      period = runs[at].period
+      if period.first.number > stint.period.last.number { break }
+      if not has_part(stint.value, runs[at].value) { continue }
+
+      thread = name_of(stint.value)
+      first = later(period.first, stint.period.first)
+      last = earlier(period.last, stint.period.last)
+      found[at].get_or_insert(thread, Sighting { thread, first, last }).last = last
+    }
+  }
+
+  found.map(threads => threads.values().sorted_by(seen => (seen.first.number, seen.thread.id)))
+}
+
+fn earlier(a: Pass, b: Pass) -> Pass {
+  if a.number <= b.number { a } else { b }
+}
+
+fn later(a: Pass, b: Pass) -> Pass {
+  if a.number >= b.number { a } else { b }
+}

@@ -1,0 +1,105 @@
+const hup = SignalSet.of([1])
+const empty = SignalSet {}
+
+fn history_of(samples: [Sample]) -> History {
+  var history = History.new(SignalSet.of([1]))
+  for number, sample in samples { history.add(sample, 10ms * number, 10ms * number + 1ms) }
+  history
+}
+
+test "a signal pending for a thread is kept apart from one pending for the process" {
+  worker = Thread { id: 2, name: "worker", pending: SignalSet.of([10]) }
+  history =
+    history_of([Sample { threads: [Thread { id: 1, name: "main" }, worker], process_pending: hup }])
+  expect history.process_pending.runs().map(run => run.value) == [1]
+  expect history.thread_pending.runs().map(run => run.value)
+    == [ThreadSignal { thread: ThreadName { id: 2, name: "worker" }, signal: 10 }]
+}
+
+test "a handler or a descriptor is remembered after it's gone" {
+  plain = Thread { id: 1, name: "main" }
+  history = history_of([
+    Sample { threads: [Thread { ..plain, caught: SignalSet.of([15]) }] },
+    Sample { threads: [plain], descriptors: [Descriptor { number: 3, signals: hup }] },
+    Sample { threads: [plain] },
+  ])
+  expect history.prepared_for().list() == [1, 15]
+}
+
+// The model below works from these plain facts about SIGHUP, and keeps every sample.
+type Mask = absent | blocks | open
+data Scene { masks: [Mask; 3], has_handler: Bool, has_descriptor: Bool }
+
+fn Scene.sample(self) -> Sample {
+  var threads = List<Thread>()
+  for id, mask in @masks {
+    if mask == :absent { continue }
+    blocked = if mask == :blocks { hup } else { empty }
+    threads.push(Thread { id, name: "t", blocked, caught: if @has_handler { hup } else { empty } })
+  }
+
+  signals = if @has_descriptor { hup } else { empty }
+  Sample { threads, descriptors: [Descriptor { number: 3, signals }] }
+}
+
+fn Scene.risk(self) -> Risk {
+  if not @masks.has(:open) { return :safe }
+  if not @has_handler { :harm } else if @has_descriptor { :bypass } else { :safe }
+}
+
+// Each thread that leaves the signal open in these scenes, as (first sample, ID, last sample).
+fn open_threads(scenes: [Scene], first: Int, last: Int) -> List<(Int, Int, Int)> {
+  var found = List<(Int, Int, Int)>()
+  for id in 0..3 {
+    part = scenes[first..last + 1]
+    from = part.find_where(scene => scene.masks[id] == :open) else continue
+    to = part.find_last_where(scene => scene.masks[id] == :open) else continue
+    found.push((first + from, id, first + to))
+  }
+
+  found.sorted()
+}
+
+fn numbers(sightings: [Sighting]) -> List<(Int, Int, Int)> {
+  sightings.map(seen => (Int(seen.first.number), seen.thread.id, Int(seen.last.number)))
+}
+
+test "the windows are just the stretches of risk, and name just the open threads" (
+  scenes: List<Scene>,
+) {
+  windows = history_of(scenes.map(scene => scene.sample())).windows(1)
+  var count = 0
+  for first, scene in scenes {
+    if scene.risk() == :safe or (first > 0 and scenes[first - 1].risk() == scene.risk()) {
+      continue
+    }
+
+    var last = first
+    while last + 1 < scenes.size and scenes[last + 1].risk() == scene.risk() { last += 1 }
+
+    window = windows[count]
+    count += 1
+    expect window.risk == scene.risk()
+    expect window.period.first.number == first and window.period.last.number == last
+    expect (window.period.previous is none) == (first == 0)
+    expect (window.period.next?.number else scenes.size) == last + 1
+    expect numbers(window.culprits) == open_threads(scenes, first, last)
+  }
+
+  expect windows.size == count
+}
+
+test "the timeline has each sample's forecast, and the threads that could take the signal" (
+  scenes: List<Scene>,
+) {
+  var next = 0
+  for span in history_of(scenes.map(scene => scene.sample())).timeline(1) {
+    expect span.period.first.number == next
+    last = span.period.last.number
+    for scene in scenes[next..last + 1] { expect span.forecast == forecast.of(scene.sample(), 1) }
+    expect numbers(span.takers) == open_threads(scenes, next, last)
+    next = last + 1
+  }
+
+  expect next == scenes.size
+}
