@@ -1,0 +1,148 @@
+// Writes up a watch. `focus` is the signals whose windows and threads the user wants to know.
+import ./forecast { Forecast, Risk }
+import ./history { History, Sighting, Window }
+import ./periods { Period }
+import ./signals { Signal, SignalSet }
+import ./watch { Watch }
+import ./wording
+
+// A timeline only gives examples of the threads. A window names them all.
+const takers_shown = 3
+
+pub fn text(watch: Watch, focus: SignalSet) -> Text {
+  sections = [heading(watch), windows(watch.history, focus), timelines(watch.history, focus)]
+
+  sections.filter(section => not section.is_empty()).join("\n")
+}
+
+fn heading(watch: Watch) -> Text {
+  process = "Process {wording.named(watch.process_id, watch.name)}"
+  time = wording.to_time(watch.ended_at)
+  match watch.ending {
+    :process_ended => "{process} had ended by {time}. Only its parent can tell how.\n"
+    :time_up => "{process} was watched for {time}.\n"
+    :interrupted => "{process} was watched for {time}, until this tool was told to stop.\n"
+    :failed(reason) => "{process} was watched for {time}, until sampling failed: {reason}\n"
+  }
+}
+
+// Puts together the signals that have the same story, so that it's told once.
+fn grouped<T: Equal + Owned>(among: SignalSet, story_of: fn(Signal) -> T) -> List<(SignalSet, T)> {
+  var groups = List<(SignalSet, T)>()
+  for signal in among.list() {
+    story = story_of(signal)
+    alone = SignalSet.of([signal])
+    match groups.find_where(group => group.1 == story) {
+      some(at) => groups[at].0 = groups[at].0.union(alone)
+      none => groups.push((alone, story))
+    }
+  }
+
+  groups
+}
+
+fn windows(history: History, focus: SignalSet) -> Text {
+  if history.coverage.samples == 0 { return "No sample could be taken, so nothing is known.\n" }
+
+  var out = ""
+  for (group, (stops, found)) in grouped(
+    focus,
+    signal => (signals.default_action(signal) == :stop, history.windows(signal)),
+  ) {
+    for window in found {
+      out.add(window_text(group, if stops { "stop" } else { "kill" }, window))
+    }
+  }
+
+  if out.is_empty() {
+    "No dangerous window was seen for {focus.names()}.\n"
+  } else {
+    "Dangerous windows\n{out}"
+  }
+}
+
+fn window_text(group: SignalSet, harm: Str, window: Window) -> Text {
+  (danger, fault) = match window.risk {
+    :harm => ("can {harm} the process", "leaves it unblocked, with no handler")
+    :bypass => ("can miss its descriptor", "leaves it unblocked")
+    :unclear => (
+      "may {harm} the process (can't tell)",
+      "is in sigwait, which is safe only if it waits for this signal",
+    )
+    :safe => panic("a window has a risk")
+  }
+
+  period = window.period
+  var out = "  {group.names()} {danger}: {wording.period(period)}, {wording.samples(period.sample_count())}\n"
+  out.add("    {edges(period)}\n")
+  for culprit in window.culprits {
+    out.add(
+      "    Thread {wording.thread(culprit.thread)} {fault}: {wording.range(culprit.first, culprit.last)}\n"
+    )
+  }
+
+  out
+}
+
+// A window's true edges lie in the gaps on either side of it.
+fn edges(period: Period) -> Text {
+  opened = match period.previous {
+    some(previous) => "Opened in {wording.range(previous, period.first)}"
+    none => "Open from the first sample"
+  }
+
+  closed = match period.next {
+    some(next) => "closed in {wording.range(period.last, next)}"
+    none => "still open at the last sample"
+  }
+
+  "{opened}, and {closed}."
+}
+
+fn timelines(history: History, focus: SignalSet) -> Text {
+  var sections = List<Text>()
+  for (group, spans) in grouped(focus, signal => history.timeline(signal)) {
+    if spans.is_empty() { continue }
+    var out = "Outcomes of {group.names()}\n"
+    for span in spans {
+      out.add("  {wording.period(span.period)}  {outcomes(span.forecast)}\n")
+      if not span.takers.is_empty() { out.add("    may go to {takers(span.takers)}\n") }
+    }
+
+    sections.push(out)
+  }
+
+  others = SignalSet { bits: ~focus.bits }
+  var out = ""
+  for (group, runs) in grouped(others, signal => history.forecasts_of(signal)) {
+    if not runs.is_empty() { out.add("  {group.names()}\n") }
+    for run in runs {
+      out.add("    {wording.period(run.period)}  {outcomes(run.value)}\n")
+    }
+  }
+
+  if not out.is_empty() { sections.push("Outcomes of the other signals\n{out}") }
+  sections.join("\n")
+}
+
+fn outcomes(forecast: Forecast) -> Text {
+  note = match forecast.descriptor {
+    :absent => ""
+    :reliable => " [descriptor reliable]"
+    :unreliable => " [descriptor not reliable]"
+    :unknown => " [descriptors unknown]"
+  }
+
+  forecast.outcomes.map(outcome => outcome.phrase).join(", or ") + note
+}
+
+fn takers(sightings: [Sighting]) -> Text {
+  shown = sightings.first_items(takers_shown).map(seen => wording.thread(seen.thread)).join(", ")
+  more = if sightings.size > takers_shown {
+    " and {sightings.size - takers_shown} more"
+  } else {
+    ""
+  }
+
+  "{if sightings.size == 1 { "thread" } else { "threads" }} {shown}{more}"
+}
