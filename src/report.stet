@@ -1,7 +1,8 @@
 // Writes up a watch. `focus` is the signals whose windows and threads the user wants to know.
 import ./forecast { Forecast, Risk }
-import ./history { History, Sighting, Window }
-import ./periods { Period }
+import ./history { History, Sighting, ThreadSignal, Window }
+import ./periods { Period, Run }
+import ./sample { Descriptor }
 import ./signals { Signal, SignalSet }
 import ./watch { Watch }
 import ./wording
@@ -10,7 +11,16 @@ import ./wording
 const takers_shown = 3
 
 pub fn text(watch: Watch, focus: SignalSet) -> Text {
-  sections = [heading(watch), windows(watch.history, focus), timelines(watch.history, focus)]
+  history = watch.history
+  sections = [
+    heading(watch),
+    windows(history, focus),
+    timelines(history, focus),
+    listing("Signal descriptors", history.descriptors.runs(), describe_descriptor),
+    listing("Pending for the whole process", history.process_pending.runs(), signals.name),
+    listing("Pending for one thread", history.thread_pending.runs(), describe_thread_signal),
+    sampling(watch),
+  ]
 
   sections.filter(section => not section.is_empty()).join("\n")
 }
@@ -145,4 +155,61 @@ fn takers(sightings: [Sighting]) -> Text {
   }
 
   "{if sightings.size == 1 { "thread" } else { "threads" }} {shown}{more}"
+}
+
+fn listing<T>(title: Str, runs: [Run<T>], describe: fn(T) -> Text) -> Text {
+  var out = "{title}\n"
+  for run in runs {
+    out.add("  {wording.period(run.period)}  {describe(run.value)}\n")
+  }
+
+  if runs.is_empty() { out.add("  None seen.\n") }
+  out
+}
+
+fn describe_descriptor(descriptor: Descriptor) -> Text {
+  names = descriptor.signals.names()
+  "fd {descriptor.number} reads {if names.is_empty() { "nothing" } else { names }}"
+}
+
+fn describe_thread_signal(pending: ThreadSignal) -> Text {
+  "{signals.name(pending.signal)} for thread {wording.thread(pending.thread)}"
+}
+
+fn sampling(watch: Watch) -> Text {
+  coverage = watch.history.coverage
+  (some(first), some(last)) = (coverage.first, coverage.last) else return ""
+
+  var out = "Sampling\n"
+  out.add(
+    "  {wording.samples(coverage.samples)}. Anything that came and went between samples was missed.\n"
+  )
+  out.add(
+    "  Before the first: the process ran unseen for up to {wording.length(watch.age + first.end)}.\n"
+  )
+  if coverage.samples > 1 {
+    average = coverage.gap_total / (coverage.samples - 1)
+    out.add("  Between samples: the gaps averaged {wording.length(average)}. The longest were:\n")
+    for gap in coverage.longest_gaps {
+      out.add(
+        "    {wording.from_time(gap.from)} to {wording.to_time(gap.to)}  {wording.length(gap.length())}\n"
+      )
+    }
+  }
+
+  out.add(
+    "  After the last: up to {wording.length(watch.ended_at - last.start)} passed before the watch ended.\n"
+  )
+  for (count, caveat) in [
+    (coverage.missing_threads, "threads came or went as they were read, so some may be missing"),
+    (
+      coverage.missing_descriptors,
+      "descriptors couldn't be read, and sigwait may be hidden too. Try as root",
+    ),
+    (coverage.traced, "a debugger was attached, which can hold back or drop a signal"),
+  ] {
+    if count > 0 { out.add("  In {wording.samples(count)}, {caveat}.\n") }
+  }
+
+  out
 }

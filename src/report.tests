@@ -29,7 +29,7 @@ test "a library's thread opens a window" {
     Sample { threads: [blocking, library], descriptors: reader },
     Sample { threads: [blocking], descriptors: reader },
   ])
-  expect text(watch, hup).starts_with("""
+  expect text(watch, hup) == """
     Process 100 (gateway) was watched for 0.600s.
 
     Dangerous windows
@@ -49,7 +49,27 @@ test "a library's thread opens a window" {
         may go to thread 101 (modbus)
       0.500s to 0.501s  is read from a descriptor [descriptor reliable]
 
-    """)
+    Signal descriptors
+      0.200s to 0.501s  fd 3 reads SIGHUP
+
+    Pending for the whole process
+      None seen.
+
+    Pending for one thread
+      None seen.
+
+    Sampling
+      6 samples. Anything that came and went between samples was missed.
+      Before the first: the process ran unseen for up to 2.001s.
+      Between samples: the gaps averaged 101ms. The longest were:
+        0.000s to 0.101s  101ms
+        0.100s to 0.201s  101ms
+        0.200s to 0.301s  101ms
+        0.300s to 0.401s  101ms
+        0.400s to 0.501s  101ms
+      After the last: up to 100ms passed before the watch ended.
+
+    """
 }
 
 test "a window names every thread, though a timeline doesn't" {
@@ -82,4 +102,46 @@ test "signals with the same story are told together" {
   expect report.contains(
     "  SIGCHLD, SIGCONT, SIGURG, SIGWINCH\n    0.000s to 0.001s  is discarded\n"
   )
+}
+
+test "the same signal is listed apart for the process and for a thread" {
+  holder = Thread { ..library, blocked: hup, pending: hup }
+  watch = watch_of([
+    Sample { threads: [blocking, holder] },
+    Sample { threads: [blocking, holder], process_pending: hup },
+    Sample { threads: [blocking], process_pending: hup },
+  ])
+  expect text(watch, hup).contains("""
+    Pending for the whole process
+      0.100s to 0.201s  SIGHUP
+
+    Pending for one thread
+      0.000s to 0.101s  SIGHUP for thread 101 (modbus)
+
+    Sampling
+    """)
+}
+
+test "what the samples couldn't see is stated" {
+  blind = Sample {
+    threads: [blocking],
+    descriptors: none,
+    is_traced: true,
+    has_missed_threads: true,
+  }
+
+  report = text(watch_of([blind]), hup)
+  expect report.contains("waits [descriptors unknown]")
+  expect report.contains("In 1 sample, threads came or went")
+  expect report.contains("In 1 sample, descriptors couldn't be read")
+  expect report.contains("In 1 sample, a debugger was attached")
+}
+
+test "any samples can be reported, and no thread's name can drive the terminal" (
+  samples: List<Sample>,
+  focus: Signal,
+) {
+  chosen = SignalSet.of([focus])
+  report = text(watch_of(samples, chosen), chosen)
+  expect report.bytes.all(byte => byte >= ' ' or byte == '\n')
 }

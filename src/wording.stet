@@ -10,6 +10,8 @@ pub fn to_time(time: Duration) -> Text { seconds(time.round_up(1ms)) }
 
 fn seconds(time: Duration) -> Text { "{time.ms() / 1000}.{(time.ms() % 1000).zero_pad(3)}s" }
 
+pub fn length(time: Duration) -> Text { "{time.round_up(if time < 1s { 100us } else { 1ms })}" }
+
 pub fn range(first: Pass, last: Pass) -> Text { "{from_time(first.start)} to {to_time(last.end)}" }
 
 pub fn period(period: Period) -> Text { range(period.first, period.last) }
