@@ -10,9 +10,11 @@ pub table Verdict | exit_code: u8 {
 }
 
 // Most signals kill most programs by design. So unless the user chose some, the focus is on the
-// usual signal for a reload and on those that the process seems to expect.
+// usual signal for a reload, those that the process seems to expect, and any that it died of.
 pub fn default_focus(watch: Watch) -> SignalSet {
-  SignalSet.of(watch.history.prepared_for().list().filter(signals.can_be_request) + [sighup])
+  var candidates = watch.history.prepared_for().list() + [sighup]
+  if watch.ending is :killed(signal) { candidates.push(signal) }
+  SignalSet.of(candidates.filter(signals.can_be_request))
 }
 
 pub fn verdict(watch: Watch, focus: SignalSet) -> Verdict {

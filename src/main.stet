@@ -1,5 +1,6 @@
 // The command line of sigwho.
 import cli
+import exec
 import io
 import sockets
 import system
@@ -7,6 +8,10 @@ import ./findings
 import ./report
 import ./signals { SignalSet }
 import ./watch { Plan, Watch }
+
+// Its only dealings with other programs are to start one, detached, and to ask how that one ended.
+// So it never sends a signal.
+claim never uses programs except [exec.start_detached, Exec.pid, Exec.has_ended, exec.wait_for_end]
 
 // Shows what each signal could do to a process over time, and which threads put it at risk.
 data Options {
@@ -18,7 +23,8 @@ data Options {
 }
 
 type Command =
-  | attach(pid: ProcessId)  // watch a process that's already running
+  | run(program: cli.Setting, arguments: cli.Rest)  // start a program, and watch it from then on
+  | attach(pid: ProcessId)                          // watch a process that's already running
 
 Options is cli.Cli {
   signal as "-s --signal NAME",
@@ -44,6 +50,8 @@ fn Options.chosen_signals(self) -> SignalSet? {
 
 fn observe(command: Command, plan: Plan) -> Watch {
   sockets.receive_signals([:int, :term, :hup], interrupts => match command {
+    :run(program, arguments) =>
+      watch.launch(exec.any_program(program.setting(), arguments.texts()), plan, interrupts)
     :attach(process_id) => watch.attach(process_id, plan, interrupts)
   })
 }

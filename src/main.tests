@@ -1,4 +1,5 @@
 // These tests run the real main on a simulated machine, and change its /proc as time passes.
+import exec
 import tasks
 import server/scenarios { CommandResult, read_file, run_command, start_command, write_file }
 import ./fake_proc
@@ -114,5 +115,18 @@ test "mistakes on the command line are refused" with scenarios {
       ran = run_command(arguments)
       expect ran.exit_code == 2 and ran.stdout == ""
     }
+  })
+}
+
+test "a program that can't be started is an error" with scenarios {
+  with_gateway(() => {
+    Exec.only_scripts = true
+    Exec.register("notes.txt", exec.Script { runnable: false })
+    expect run_command("run missing") == CommandResult {
+      exit_code: 2,
+      stderr: "sigwho: couldn't start the program: no such file or folder\n",
+    }
+
+    expect run_command("run notes.txt").stderr.contains("isn't a binary")
   })
 }

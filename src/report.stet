@@ -12,6 +12,10 @@ const takers_shown = 3
 
 pub fn text(watch: Watch, focus: SignalSet) -> Text {
   history = watch.history
+  if history.coverage.samples == 0 {
+    return "{heading(watch)}\nNo sample could be taken, so nothing is known.\n"
+  }
+
   sections = [
     heading(watch),
     windows(history, focus),
@@ -29,8 +33,10 @@ fn heading(watch: Watch) -> Text {
   process = "Process {wording.named(watch.process_id, watch.name)}"
   time = wording.to_time(watch.ended_at)
   match watch.ending {
+    :exited(code) => "{process} had exited with code {code} by {time}.\n"
+    :killed(signal) => "{process} had been killed by {signals.name(signal)} by {time}.\n"
     :process_ended => "{process} had ended by {time}. Only its parent can tell how.\n"
-    :time_up => "{process} was watched for {time}.\n"
+    :time_up => "{process} was watched for {time}, and left running.\n"
     :interrupted => "{process} was watched for {time}, until this tool was told to stop.\n"
     :failed(reason) => "{process} was watched for {time}, until sampling failed: {reason}\n"
   }
@@ -52,8 +58,6 @@ fn grouped<T: Equal + Owned>(among: SignalSet, story_of: fn(Signal) -> T) -> Lis
 }
 
 fn windows(history: History, focus: SignalSet) -> Text {
-  if history.coverage.samples == 0 { return "No sample could be taken, so nothing is known.\n" }
-
   var out = ""
   for (group, (stops, found)) in grouped(
     focus,
@@ -112,7 +116,6 @@ fn edges(period: Period) -> Text {
 fn timelines(history: History, focus: SignalSet) -> Text {
   var sections = List<Text>()
   for (group, spans) in grouped(focus, signal => history.timeline(signal)) {
-    if spans.is_empty() { continue }
     var out = "Outcomes of {group.names()}\n"
     for span in spans {
       out.add("  {wording.period(span.period)}  {outcomes(span.forecast)}\n")
@@ -178,7 +181,7 @@ fn describe_thread_signal(pending: ThreadSignal) -> Text {
 
 fn sampling(watch: Watch) -> Text {
   coverage = watch.history.coverage
-  (some(first), some(last)) = (coverage.first, coverage.last) else return ""
+  (some(first), some(last)) = (coverage.first, coverage.last) else panic("there was a sample")
 
   var out = "Sampling\n"
   out.add(

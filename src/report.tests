@@ -30,7 +30,7 @@ test "a library's thread opens a window" {
     Sample { threads: [blocking], descriptors: reader },
   ])
   expect text(watch, hup) == """
-    Process 100 (gateway) was watched for 0.600s.
+    Process 100 (gateway) was watched for 0.600s, and left running.
 
     Dangerous windows
       SIGHUP can kill the process: 0.000s to 0.001s, 1 sample

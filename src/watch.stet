@@ -1,13 +1,27 @@
 // Samples a process again and again, until there's a reason to stop.
+import exec
 import sockets
+import system
 import unix
 import ./history { History }
 import ./sampler { Sampler }
-import ./signals { SignalSet }
+import ./signals { Signal, SignalSet }
 
 pub data Plan { followed: SignalSet, pause: Duration, limit: Duration? }
 
-pub type Ending = process_ended | time_up | interrupted | failed(Text)
+pub type Ending =
+  | exited(Int)
+  | killed(Signal)
+  | process_ended  // in a way that only its parent knows
+  | time_up
+  | interrupted
+  | failed(Text)
+
+pub data LaunchFailure { message: Text }
+
+LaunchFailure is Shown {
+  fn text(self) -> LogLine { system.unquoted_line(@message) }
+}
 
 // Times count from the start of the watch.
 pub data Watch {
@@ -20,9 +34,58 @@ pub data Watch {
 }
 
 pub fn attach(process_id: Int, plan: Plan, interrupts: sockets.SignalQueue) -> Watch {
-  var sampler = Sampler.open(process_id)
+  sampler = Sampler.open(process_id)
   age = 1us * (Process.read_clock(:since_boot) / 1000) - sampler.started
+  follow(sampler, Clock.monotonic(), age, plan, interrupts)
+}
+
+// Starts a command, and watches it from that moment.
+pub fn launch(command: exec.Command, plan: Plan, interrupts: sockets.SignalQueue) -> Watch {
   origin = Clock.monotonic()
+  child = start_program(command)
+  process_id = Exec.pid(child)
+  sampler = Sampler.open(process_id) catch e {
+    fail LaunchFailure { message: "process {process_id} was started, but can't be watched: {e}" }
+  }
+
+  var watch = follow(sampler, origin, 0s, plan, interrupts)
+  if watch.ending == :process_ended and Exec.has_ended(child) {
+    watch.ending = match exec.wait_for_end(child) {
+      :exited(code) => :exited(code)
+      :killed(number) => :killed(Signal.of(number) else panic("Linux has 64 signals"))
+      :gone | :timed_out => :process_ended
+    }
+  }
+
+  watch
+}
+
+// The child is detached, because any other kind is sent SIGKILL when this program ends. It stays in
+// this process group, since a new one would reset the signals that it inherits as ignored.
+fn start_program(command: exec.Command) -> exec.ChildId {
+  options = exec.Start {
+    input: :inherit,
+    output: :inherit,
+    error: :inherit,
+    passes_inherited_fds: true,
+  }
+
+  match exec.start_detached(command, options) {
+    :started(child) => child
+    :not_runnable => fail LaunchFailure {
+      message: "the program isn't a binary, or a script with a #! line",
+    }
+    :failed(cause) => fail LaunchFailure { message: "couldn't start the program: {cause}" }
+  }
+}
+
+fn follow(
+  take sampler: Sampler,
+  origin: MonotonicTime,
+  age: Duration,
+  plan: Plan,
+  interrupts: sockets.SignalQueue,
+) -> Watch {
   var history = History.new(plan.followed)
 
   // What was seen before a failure is still worth reporting.
@@ -30,14 +93,8 @@ pub fn attach(process_id: Int, plan: Plan, interrupts: sockets.SignalQueue) -> W
     Ending.failed("{e}")
   }
 
-  Watch {
-    process_id,
-    name: sampler.name,
-    age,
-    history,
-    ending,
-    ended_at: Clock.monotonic() - origin,
-  }
+  ended_at = Clock.monotonic() - origin
+  Watch { process_id: sampler.process_id, name: sampler.name, age, history, ending, ended_at }
 }
 
 fn keep_sampling(
