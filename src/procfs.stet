@@ -16,6 +16,7 @@ pub data Status {
   thread_count: Int,
   is_traced: Bool,
   is_running: Bool,
+  sleeps: Int,  // how many times it has gone to sleep
 }
 
 // A process's `stat` file.
@@ -87,6 +88,7 @@ pub fn parse_status(file: [u8]) -> Status {
     thread_count: fields.number("Threads"),
     is_traced: fields.number("TracerPid") != 0,
     is_running: fields.get("State").starts_with("R"),
+    sleeps: fields.number("voluntary_ctxt_switches"),
   }
 }
 

@@ -17,6 +17,7 @@ const status = """
   SigBlk:\t8000000000000201
   SigIgn:\t0000000000001000
   SigCgt:\t0000000000004000
+  voluntary_ctxt_switches:\t12
 
   """
 
@@ -37,6 +38,7 @@ test "each mask goes to its own field" {
     thread_count: 3,
     is_traced: false,
     is_running: false,
+    sleeps: 12,
   }
 }
 

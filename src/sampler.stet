@@ -105,12 +105,20 @@ fn Sampler.thread_ids(self) -> List<Int> {
 fn Sampler.is_in_sigwait(self, status: Status) -> Bool {
   thread = status.thread
   if thread.state != :active { return false }
-  if not status.is_running and sleeping_place(@process_id, thread.id) is some(place) {
-    return place.contains("sigtimedwait")
-  }
 
   // A thread that's waking from sigwait, or entering it, has its mask but isn't asleep.
-  @last_sigwait_mask(thread.id) == thread.blocked
+  by_mask = @last_sigwait_mask(thread.id) == thread.blocked
+  if status.is_running { return by_mask }
+  place = sleeping_place(@process_id, thread.id) else return by_mask
+
+  // The place is read after the mask, so it only overrules the mask if it's from the same sleep.
+  by_place = place.contains("sigtimedwait")
+  if by_place != by_mask and @is_in_same_sleep(status) { by_place } else { by_mask }
+}
+
+fn Sampler.is_in_same_sleep(self, before: Status) -> Bool {
+  now = read_status(@process_id, before.thread.id) else return false
+  not now.is_running and now.sleeps == before.sleeps and now.thread.blocked == before.thread.blocked
 }
 
 fn Sampler.last_sigwait_mask(self, id: Int) -> SignalSet? { try @known.get(id) }

@@ -1,6 +1,7 @@
 // A process with many threads, which reads SIGHUP from a descriptor. It ends when its input does.
 //
 //     crowd churn    keeps starting brief threads and opening descriptors, and all block SIGHUP
+//     crowd sigwait  has a thread that keeps going in and out of sigtimedwait for SIGHUP
 //     crowd COUNT    has that many idle threads, of which just one leaves SIGHUP unblocked
 #define _GNU_SOURCE
 #include <pthread.h>
@@ -25,6 +26,15 @@ static void *churn(void *unused) {
   }
 }
 
+static void *wait_briefly(void *unused) {
+  // The first wait is long, so that a watch can begin with the thread asleep.
+  sigtimedwait(&reload, NULL, &(struct timespec){2, 0});
+  for (;;) {
+    sigtimedwait(&reload, NULL, &(struct timespec){0, 200000});
+    usleep(200);
+  }
+}
+
 static void *idle(void *is_careless) {
   if (is_careless) {
     pthread_setname_np(pthread_self(), "careless");
@@ -42,11 +52,13 @@ int main(int count, char **arguments) {
   pthread_attr_t small;
   pthread_attr_init(&small);
   pthread_attr_setstacksize(&small, 1 << 17);
-  int churns = !strcmp(arguments[1], "churn");
-  int threads = churns ? 2 : atoi(arguments[1]);
+  void *(*job)(void *) = idle;
+  int threads = atoi(arguments[1]);
+  if (!strcmp(arguments[1], "churn")) job = churn, threads = 2;
+  if (!strcmp(arguments[1], "sigwait")) job = wait_briefly, threads = 1;
   for (int i = 0; i < threads; i++) {
     pthread_t thread;
-    if (pthread_create(&thread, &small, churns ? churn : idle, i == threads / 2 ? &reload : NULL)) return 1;
+    if (pthread_create(&thread, &small, job, i == threads / 2 ? &reload : NULL)) return 1;
   }
 
   puts("ready");

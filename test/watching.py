@@ -73,6 +73,13 @@ def passing_threads_raise_no_false_alarm():
     assert outcomes == ["is read from a descriptor [descriptor reliable]"], report
 
 
+def a_busy_sigwait_raises_no_false_alarm():
+    with running(compile_c("test/crowd.c"), "sigwait") as pid:
+        settle(pid)
+        _, report = sigwho("--for", "5s", "-i", "1ms", "-s", "HUP", "attach", pid)
+    assert "is taken by sigwait" in report and "can kill" not in report, report[:2000]
+
+
 def one_bad_thread_is_found_in_a_crowd():
     with running(compile_c("test/crowd.c"), "2000") as pid:
         settle(pid)
@@ -99,5 +106,6 @@ the_demo_tells_its_story()
 pending_signals_are_kept_apart()
 a_stopped_process_is_left_stopped()
 passing_threads_raise_no_false_alarm()
+a_busy_sigwait_raises_no_false_alarm()
 one_bad_thread_is_found_in_a_crowd()
 no_signal_is_sent()
