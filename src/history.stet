@@ -25,12 +25,12 @@ pub type History {
   pub readonly thread_pending: Tracker<ThreadSignal> = Tracker.new(),
   // Threads are stored once, and only matched with each signal's periods when those are asked for.
   threads: Tracker<Thread> = Tracker.new(),
-  forecasts: Map<Signal, Tracker<Forecast>>,
+  // Signals with the same forecast share a run, since programs often block them all at once.
+  forecasts: Tracker<(SignalSet, Forecast)> = Tracker.new(),
+  followed: SignalSet,
 }
 
-pub fn History.new(followed: SignalSet) -> History {
-  History { forecasts: Map.of(followed.list(), signal => (signal, Tracker<Forecast>.new())) }
-}
+pub fn History.new(followed: SignalSet) -> History { History { followed } }
 
 fn name_of(thread: Thread) -> ThreadName { ThreadName { id: thread.id, name: thread.name } }
 
@@ -41,7 +41,7 @@ pub fn History.add(edit self, sample: Sample, start: Duration, end: Duration) {
   @descriptors.observe(sample.descriptors else [], pass)
   @process_pending.observe(sample.process_pending.list(), pass)
   @thread_pending.observe(sample.threads.flat_map(pending_for), pass)
-  for signal, edit tracker in @forecasts { tracker.observe([forecast.of(sample, signal)], pass) }
+  @forecasts.observe(@followed.grouped(signal => forecast.of(sample, signal)), pass)
 }
 
 fn pending_for(thread: Thread) -> List<ThreadSignal> {
@@ -58,7 +58,13 @@ pub fn History.prepared_for(self) -> SignalSet {
 
 // Returns nothing for a signal that wasn't followed.
 pub fn History.forecasts_of(self, signal: Signal) -> List<Run<Forecast>> {
-  @forecasts.get(signal)?.runs() else []
+  var runs = List<Run<Forecast>>()
+  for run in @forecasts.runs() {
+    (group, shared_forecast) = run.value
+    if group.has(signal) { periods.add_run(edit runs, shared_forecast, run.period) }
+  }
+
+  runs
 }
 
 pub fn History.timeline(self, signal: Signal) -> List<Span> {
@@ -74,14 +80,7 @@ pub fn History.timeline(self, signal: Signal) -> List<Span> {
 pub fn History.windows(self, signal: Signal) -> List<Window> {
   // A window stays open while the risk lasts, even if the outcomes change.
   var runs = List<Run<Risk>>()
-  for run in @forecasts_of(signal) {
-    if edit runs.last() is some(open) and open.value == run.value.risk {
-      open.period = Period { ..open.period, last: run.period.last, next: run.period.next }
-    } else {
-      runs.push(Run { value: run.value.risk, period: run.period })
-    }
-  }
-
+  for run in @forecasts_of(signal) { periods.add_run(edit runs, run.value.risk, run.period) }
   runs.retain(run => run.value != :safe)
   culprits = @sightings(runs, (thread, risk) => forecast.is_to_blame(thread, signal, risk))
   List.filled_by(runs.size, at => Window {

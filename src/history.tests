@@ -26,6 +26,19 @@ test "a handler or a descriptor is remembered after it's gone" {
   expect history.prepared_for().list() == [1, 15]
 }
 
+test "following other signals doesn't change a signal's forecasts" (
+  samples: List<Sample>,
+  signal: Signal,
+) {
+  var together = History.new(SignalSet.full()), alone = History.new(SignalSet.of([signal]))
+  for sample in samples {
+    together.add(sample, 0s, 0s)
+    alone.add(sample, 0s, 0s)
+  }
+
+  expect together.forecasts_of(signal) == alone.forecasts_of(signal)
+}
+
 // The model below works from these plain facts about SIGHUP, and keeps every sample.
 type Mask = absent | blocks | open
 data Scene { masks: [Mask; 3], has_handler: Bool, has_descriptor: Bool }

@@ -12,6 +12,15 @@ pub fn Period.sample_count(self) -> Int { @last.number - @first.number + 1 }
 
 pub data Run<T> { value: T, period: Period }
 
+// Adds a run that directly follows the others, or lengthens the last if it has the same value.
+pub fn add_run<T: Equal>(edit runs: List<Run<T>>, take value: T, period: Period) {
+  if edit runs.last() is some(open) and open.value == value {
+    open.period = Period { ..open.period, last: period.last, next: period.next }
+  } else {
+    runs.push(Run { value, period })
+  }
+}
+
 pub type Tracker<T: Key + Copy> {
   closed: List<Run<T>> = [],
   open: Map<T, Period> = Map(),

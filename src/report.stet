@@ -42,26 +42,10 @@ fn heading(watch: Watch) -> Text {
   }
 }
 
-// Puts together the signals that have the same story, so that it's told once.
-fn grouped<T: Equal + Owned>(among: SignalSet, story_of: fn(Signal) -> T) -> List<(SignalSet, T)> {
-  var groups = List<(SignalSet, T)>()
-  for signal in among.list() {
-    story = story_of(signal)
-    alone = SignalSet.of([signal])
-    match groups.find_where(group => group.1 == story) {
-      some(at) => groups[at].0 = groups[at].0.union(alone)
-      none => groups.push((alone, story))
-    }
-  }
-
-  groups
-}
-
 fn windows(history: History, focus: SignalSet) -> Text {
   var out = ""
-  for (group, (stops, found)) in grouped(
-    focus,
-    signal => (signals.default_action(signal) == :stop, history.windows(signal)),
+  for (group, (stops, found)) in focus.grouped(
+    signal => (signals.default_action(signal) == :stop, history.windows(signal))
   ) {
     for window in found {
       out.add(window_text(group, if stops { "stop" } else { "kill" }, window))
@@ -115,7 +99,7 @@ fn edges(period: Period) -> Text {
 
 fn timelines(history: History, focus: SignalSet) -> Text {
   var sections = List<Text>()
-  for (group, spans) in grouped(focus, signal => history.timeline(signal)) {
+  for (group, spans) in focus.grouped(signal => history.timeline(signal)) {
     var out = "Outcomes of {group.names()}\n"
     for span in spans {
       out.add("  {wording.period(span.period)}  {outcomes(span.forecast)}\n")
@@ -127,7 +111,7 @@ fn timelines(history: History, focus: SignalSet) -> Text {
 
   others = SignalSet { bits: ~focus.bits }
   var out = ""
-  for (group, runs) in grouped(others, signal => history.forecasts_of(signal)) {
+  for (group, runs) in others.grouped(signal => history.forecasts_of(signal)) {
     if not runs.is_empty() { out.add("  {group.names()}\n") }
     for run in runs {
       out.add("    {wording.period(run.period)}  {outcomes(run.value)}\n")

@@ -111,6 +111,25 @@ pub fn SignalSet.list(self) -> List<Signal> {
   members
 }
 
+// Splits the set into groups whose members have the same value, in the order of their first
+// members.
+pub fn SignalSet.grouped<T: Equal + Owned>(
+  self,
+  value_of: fn(Signal) -> T,
+) -> List<(SignalSet, T)> {
+  var groups = List<(SignalSet, T)>()
+  for signal in @list() {
+    value = value_of(signal)
+    alone = SignalSet.of([signal])
+    match groups.find_where(group => group.1 == value) {
+      some(at) => groups[at].0 = groups[at].0.union(alone)
+      none => groups.push((alone, value))
+    }
+  }
+
+  groups
+}
+
 // Names the members in order, and shortens each run of real-time signals to its two ends.
 pub fn SignalSet.names(self) -> Text {
   var parts = List<Text>()
