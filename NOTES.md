@@ -18,3 +18,24 @@
 5. The tool sends my process no signal, even when the tool itself stops.
 6. The report never passes off time that it didn't see as seen: it states the gaps between samples,
    and what it wasn't allowed to read.
+
+## Other rules
+- A window is dangerous if the signal can kill or stop the process, or if a thread can take it from
+  its descriptor. A signal that only waits or is ignored opens none.
+- When one kind of danger turns into another, one window closes and the next opens.
+- Faults such as SIGSEGV, SIGKILL, SIGSTOP and the C library's signals 32 and 33 only get windows if
+  they're named with `-s`. Pending signals and descriptors are listed whatever `-s` says.
+- Outcomes are those of a signal that's sent to the whole process, as by `kill`.
+- "Waits" means that no thread will take the signal yet, as they all block it or are stopped.
+- PID 1 discards a signal that it has no handler for, but SIGKILL and SIGSTOP are shown as they'd act
+  from outside its container. SIGTSTP, SIGTTIN and SIGTTOU are shown as stopping even an orphaned group.
+- A gap runs from the start of one sample to the end of the next. The report gives the average, the
+  five longest, and the unseen time at each end. Times are rounded outward.
+- Signals with the same history are listed together. A window names all of its threads, and a
+  timeline the first three. A thread that changes its name is listed under each.
+- Real-time signals are named as glibc does, so SIGRTMIN is 34.
+- Exit code 3 means that no danger was seen, but there was no sample, descriptors couldn't be read,
+  or a signal's fate depends on what `sigwait` waits for.
+- SIGTERM and SIGHUP end a watch as Ctrl-C does. If sampling fails partway, what was seen is still
+  reported, and a report that can't be saved is printed. Both exit with 2.
+- A kernel thread, or the ID of a thread in place of its process's, is refused.
