@@ -40,3 +40,11 @@ expect_exit 1 --for 200ms -s TERM run sh -c 'sleep 2; touch survived'
 expect_text 'left running'
 for _ in $(seq 200); do [ -e survived ] || sleep 0.1; done
 [ -e survived ]
+
+# It also outlives a tool that's told to stop, or is killed.
+for signal in TERM KILL; do
+  "$PROGRAM" run sh -c "sleep 1; kill -$signal \$PPID; sleep 1; touch after-$signal" > out || true
+  for _ in $(seq 200); do [ -e "after-$signal" ] || sleep 0.1; done
+  [ -e "after-$signal" ]
+  [ "$signal" = KILL ] || expect_text 'until this tool was told to stop'
+done
