@@ -12,10 +12,11 @@ pub fn status(
   thread: Thread,
   process_pending: SignalSet = SignalSet {},
   thread_count: Int = 1,
+  tracer: Int = 0,
 ) -> List<u8> {
   state = if thread.state == :exited { "Z (zombie)" } else { "S (sleeping)" }
   lines = [
-    "Name:\t{thread.name}\nState:\t{state}\nTgid:\t100\nPid:\t{thread.id}\nTracerPid:\t0",
+    "Name:\t{thread.name}\nState:\t{state}\nTgid:\t100\nPid:\t{thread.id}\nTracerPid:\t{tracer}",
     "VmSize:\t1 kB\nThreads:\t{thread_count}\nvoluntary_ctxt_switches:\t0",
     "SigPnd:\t{hex(thread.pending)}\nShdPnd:\t{hex(process_pending)}\nSigBlk:\t{hex(thread.blocked)}",
     "SigIgn:\t{hex(thread.ignored)}\nSigCgt:\t{hex(thread.caught)}\n",

@@ -73,6 +73,38 @@ test "a thread that goes during a sample is left out, and the sample says so" {
   expect sample.threads == [main_thread] and sample.has_missed_threads
 }
 
+test "a known thread that a listing skips is still sampled" {
+  var sampler = Sampler.open(100)
+  whole = sample_of(edit sampler)
+
+  // A sample lists the descriptors, and then the threads.
+  for _ in 0..2 {
+    Fs.list.answer_next(:ok(["0", "3"]))
+    Fs.list.answer_next(:ok(["100"]))
+    expect sample_of(edit sampler) == whole
+  }
+}
+
+test "a new thread that a listing skips is reported as missed" {
+  Fs.list.answer_next(:ok(["0", "3"]))
+  Fs.list.answer_next(:ok(["100"]))
+  sample = one_sample()
+  expect sample.threads == [main_thread] and sample.has_missed_threads
+}
+
+test "a debugger on any one thread is noticed" {
+  thread = each(main_thread, worker)
+  Fs.files["/proc/100/task/{thread.id}/status"] = fake_proc.status(thread, hup, 2, tracer: 77)
+  expect one_sample().is_traced
+}
+
+test "a signal pending for the process is kept, whichever thread's file showed it" {
+  thread = each(main_thread, worker)
+  Fs.files["/proc/100/task/{thread.id}/status"] = fake_proc.status(thread, SignalSet.of([15]), 2)
+  sample = one_sample()
+  expect sample.process_pending.list() == [1, 15] and sample.threads == [main_thread, worker]
+}
+
 test "a thread that can't be read isn't taken to have gone" {
   Fs.denied = ["/proc/100/task/101/status"]
   expect one_sample() fails io.Error { reason: :denied, .. }
@@ -95,6 +127,13 @@ test "descriptors are read through a live thread" {
   expect sampler.next() == :unsettled
 }
 
+test "a sample is dropped if the thread that gave its descriptors exits meanwhile" {
+  var sampler = Sampler.open(100)
+  set_thread(Thread { ..main_thread, state: :exited })
+  Fs.read.answer_next(:ok(fake_proc.status(main_thread)))
+  expect sampler.next() == :unsettled
+}
+
 fn worker_state(edit sampler: Sampler, blocked: SignalSet, place: Str) -> sample.ThreadState {
   set_thread(Thread { ..worker, blocked })
   Fs.files["/proc/100/task/101/wchan"] = place.bytes
@@ -108,4 +147,18 @@ test "a thread is still in sigwait if it's awake with the mask that it had there
   expect worker_state(edit sampler, usr1.union(hup), "0") == :active
   expect worker_state(edit sampler, usr1, "0") == :in_sigwait
   expect worker_state(edit sampler, usr1, "do_poll") == :active
+}
+
+test "a sleep in sigwait doesn't excuse a mask that was read before it" {
+  sampler = Sampler.open(100)
+  Fs.files["/proc/100/task/101/wchan"] = "do_sigtimedwait".bytes
+  now = procfs.parse_status(fake_proc.status(worker))
+  expect sampler.is_in_sigwait(now)
+
+  earlier = each(
+    Status { ..now, sleeps: now.sleeps - 1 },
+    Status { ..now, is_running: true },
+    Status { ..now, thread: Thread { ..worker, blocked: hup } },
+  )
+  expect not sampler.is_in_sigwait(earlier)
 }
