@@ -1,6 +1,7 @@
 // These tests run the real main on a simulated machine, and change its /proc as time passes.
 import exec
 import tasks
+import unix
 import server/scenarios { CommandResult, read_file, run_command, start_command, write_file }
 import ./fake_proc
 import ./sample { Thread }
@@ -53,6 +54,67 @@ test "the watch ends with the process" with scenarios {
   with_gateway(() => {
     (code, text) = watch_change(() => write_file("/proc/100/stat", fake_proc.stat(state: "Z")))
     expect code == 0 and text.starts_with("Process 100 (gateway) had ended by 1.")
+  })
+}
+
+// How many of the report's longest gaps include all of the time from 1.2s to 1.4s.
+fn gaps_over_the_delay(report: Str) -> Int {
+  (_, some(section)) = report.cut_text("The longest were:\n") else panic("it lists the gaps")
+  section.lines().count(
+    line => line.words().list() is [from, "to", to, _] and from <= "1.200s" and to >= "1.400s"
+  )
+}
+
+test "an unsettled process is still watched, and the time counts as a gap" with scenarios {
+  with_gateway(() => {
+    (code, text) = watch_change(() => {
+      set_thread(Thread { ..gateway, state: :exited })
+      _ = tasks.sleep(500ms)
+      set_thread(Thread { ..gateway, blocked: SignalSet {} })
+    })
+
+    expect text.starts_with("Process 100 (gateway) was watched for 2.")
+    expect code == 1 and gaps_over_the_delay(text) == 1
+  })
+}
+
+test "the gaps on both sides of a slow sample include the time that it took" with scenarios {
+  with_gateway(() => {
+    (_, text) = watch_change(() => {
+      expect scenarios.main_host().edit_disk(disk => disk.stall("/proc/100/task/100/status"))
+      _ = tasks.sleep(500ms)
+      _ = scenarios.main_host().edit_disk(disk => disk.stall(none))
+    })
+
+    expect gaps_over_the_delay(text) == 2
+  })
+}
+
+test "the time that a process ran before the watch is stated" with scenarios {
+  with_gateway(() => {
+    ticks = Process.read_clock(:since_boot) / 10_000_000
+    write_file("/proc/100/stat", fake_proc.stat(ticks: ticks + 300))
+    _ = tasks.sleep(10s)
+
+    // The first sample adds a few hundredths of a second.
+    expect run_command("--for 0s attach 100").stdout.contains("ran unseen for up to 7.0")
+  })
+}
+
+test "a debugger is warned of" with scenarios {
+  with_gateway(() => {
+    expect not run_command("--for 0s attach 100").stdout.contains("debugger")
+    write_file("/proc/100/task/100/status", fake_proc.status(gateway, tracer: 77))
+    expect run_command("--for 0s attach 100").stdout
+      .contains("In 1 sample, a debugger was attached")
+  })
+}
+
+test "descriptors that can't be read are stated, and nothing is called safe" with scenarios {
+  with_gateway(() => {
+    scenarios.main_host().edit_disk(disk => { disk.denied = ["/proc/100/task/100/fdinfo"] })
+    ran = run_command("--for 0s attach 100")
+    expect ran.exit_code == 3 and ran.stdout.contains("In 1 sample, descriptors couldn't be read")
   })
 }
 

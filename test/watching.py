@@ -7,6 +7,7 @@ import shutil
 import signal
 import subprocess
 import sys
+import time
 
 sys.dont_write_bytecode = True
 from support import PROGRAM, compile_c, section, settle, sigwho, thread_states, wait_until
@@ -88,6 +89,16 @@ def one_bad_thread_is_found_in_a_crowd():
     assert re.findall(r"Thread \d+ \((.*)\) leaves", report) == ["careless"], report
 
 
+def the_time_before_the_watch_is_stated():
+    before = time.monotonic()
+    with running("sh", "-c", "echo; read line") as pid:
+        time.sleep(1.1)
+        _, report = sigwho("--for", "0s", "attach", pid)
+    unseen = float(re.search(r"ran unseen for up to ([\d.]+)s", report)[1])
+    # Linux rounds a process's start down to a tick of 10 ms.
+    assert 1.1 <= unseen <= time.monotonic() - before + 0.02, report
+
+
 def no_signal_is_sent():
     if not shutil.which("strace") or subprocess.run(["strace", "-o", os.devnull, "true"]).returncode:
         return print("strace can't run here, so the tool's system calls weren't checked")
@@ -108,4 +119,5 @@ a_stopped_process_is_left_stopped()
 passing_threads_raise_no_false_alarm()
 a_busy_sigwait_raises_no_false_alarm()
 one_bad_thread_is_found_in_a_crowd()
+the_time_before_the_watch_is_stated()
 no_signal_is_sent()
