@@ -43,6 +43,8 @@ fn delivery(thread: Thread, signal: Signal) -> Outcome {
 // Linux drops an ignored signal as it's sent unless the main thread blocks it, and goes by that
 // thread's mask even after it has exited.
 pub fn can_take(thread: Thread, signal: Signal) -> Bool {
+  claim result == is_open_to(thread, signal)
+
   not thread.blocked.has(signal)
     and (thread.state != :exited or delivery(thread, signal) == :discarded)
 }
@@ -50,6 +52,7 @@ pub fn can_take(thread: Thread, signal: Signal) -> Bool {
 // Whether this thread is one that gives the signal this risk, in a sample where it has that risk.
 pub fn is_to_blame(thread: Thread, signal: Signal, risk: Risk) -> Bool {
   claim if thread.blocked.has(signal) { not result }
+  claim result == is_culprit(thread, signal, risk)
 
   can_take(thread, signal) and match risk {
     :harm => delivery(thread, signal).is_harmful and thread.state != :in_sigwait
@@ -94,21 +97,87 @@ fn is_possible(outcome: Outcome, sample: Sample, signal: Signal) -> Bool {
   }
 }
 
-// A live thread leaves the signal unblocked, and nothing stands between it and its default action.
-spec fn is_exposed(thread: Thread, signal: Signal) -> Bool {
-  thread.state != :exited
-    and not thread.blocked.has(signal)
-    and not thread.caught.has(signal)
+// The claims' terms follow. They use none of the code above, so that a slip there can't change
+// them.
+
+// Nothing stands between the signal and its default action.
+pub spec fn has_default(thread: Thread, signal: Signal) -> Bool {
+  not thread.caught.has(signal)
     and not thread.ignored.has(signal)
-    and not thread.is_in_init
+    and (not thread.is_in_init or signal == sigkill or signal == sigstop)
+}
+
+// A live thread leaves the signal unblocked, to take its default action.
+pub spec fn is_exposed(thread: Thread, signal: Signal) -> Bool {
+  thread.state != :exited and not thread.blocked.has(signal) and has_default(thread, signal)
+}
+
+// The signal could kill or stop the process through this thread.
+pub spec fn endangers(thread: Thread, signal: Signal) -> Bool {
+  is_exposed(thread, signal) and signals.default_action(signal) != :discard
+}
+
+// The thread leaves the signal unblocked, and is alive or else makes Linux drop it.
+pub spec fn is_open_to(thread: Thread, signal: Signal) -> Bool {
+  is_dropped = not thread.caught.has(signal)
+    and (not has_default(thread, signal) or signals.default_action(signal) == :discard)
+  not thread.blocked.has(signal) and (thread.state != :exited or is_dropped)
+}
+
+pub spec fn is_culprit(thread: Thread, signal: Signal, risk: Risk) -> Bool {
+  match risk {
+    :harm => endangers(thread, signal) and thread.state != :in_sigwait
+    :unclear => endangers(thread, signal) and thread.state == :in_sigwait
+    :bypass => is_open_to(thread, signal)
+    :safe => false
+  }
+}
+
+pub spec fn is_read(sample: Sample, signal: Signal) -> Bool {
+  sample.descriptors is some(all) and any descriptor in all { descriptor.signals.has(signal) }
+}
+
+pub spec fn is_reliable(sample: Sample, signal: Signal) -> Bool {
+  is_read(sample, signal) and every thread in sample.threads { thread.blocked.has(signal) }
+}
+
+// The worst risk that a thread gives the signal.
+pub spec fn risk_in(sample: Sample, signal: Signal) -> Risk {
+  threads = sample.threads
+  if any thread in threads { is_culprit(thread, signal, :harm) } { return :harm }
+  if is_read(sample, signal) and any thread in threads { is_open_to(thread, signal) } {
+    return :bypass
+  }
+
+  if any thread in threads { endangers(thread, signal) } { :unclear } else { :safe }
+}
+
+// The signal is said to kill or stop just when that's its default action and a thread is exposed.
+pub spec fn states_harm(outcomes: [Outcome], sample: Sample, signal: Signal) -> Bool {
+  action = signals.default_action(signal)
+  has_exposed = any thread in sample.threads { is_exposed(thread, signal) }
+  outcomes.has(:kills) == (has_exposed and action == :terminate)
+    and outcomes.has(:dumps_core) == (has_exposed and action == :dump_core)
+    and outcomes.has(:stops) == (has_exposed and action == :stop)
 }
 
 pub fn of(sample: Sample, signal: Signal) -> Forecast {
+  claim result.risk == risk_in(sample, signal)
+  claim states_harm(result.outcomes, sample, signal)
+
   // A descriptor is reliable just when there is one, and every observed thread blocks the signal.
-  claim (result.descriptor == :reliable)
-    == (sample.descriptors is some(all)
-      and (any descriptor in all { descriptor.signals.has(signal) })
-      and (every thread in sample.threads { thread.blocked.has(signal) }))
+  claim (result.descriptor == :reliable) == is_reliable(sample, signal)
+
+  // Descriptors that couldn't be read are never taken to be absent.
+  claim (result.descriptor == :unknown) == (sample.descriptors is none)
+
+  // A live thread that can take the signal from its descriptor is a danger, even if the signal is
+  // handled or ignored.
+  claim every thread in sample.threads {
+    if is_read(sample, signal) and thread.state != :exited and not thread.blocked.has(signal) {
+      result.risk == :harm or (result.risk == :bypass and is_to_blame(thread, signal, :bypass))
+    }
+  }
 
   // Nothing else can become of a signal whose descriptor is reliable.
   claim if result.descriptor == :reliable {
