@@ -86,11 +86,22 @@ pub fn parse(word: Str) -> Signal? {
 // Bit 0 is signal 1, as in the masks that /proc shows.
 pub data SignalSet { bits: u64 = 0 }
 
-pub fn SignalSet.full() -> SignalSet { SignalSet { bits: u64.max_value() } }
+pub fn SignalSet.full() -> SignalSet {
+  claim every signal: Signal { result.has(signal) }
+
+  SignalSet { bits: u64.max_value() }
+}
 
 pub fn SignalSet.of(members: [Signal]) -> SignalSet {
+  claim every signal: Signal { result.has(signal) == members.has(signal) }
+
   var bits: u64 = 0
-  for signal in members { bits |= u64(1) << (signal - 1) }
+  for at, signal in members {
+    invariant every other: Signal { SignalSet { bits }.has(other) == members[..at].has(other) }
+
+    bits |= u64(1) << (signal - 1)
+  }
+
   SignalSet { bits }
 }
 
@@ -103,6 +114,8 @@ pub fn SignalSet.union(self, other: SignalSet) -> SignalSet {
 }
 
 pub fn SignalSet.list(self) -> List<Signal> {
+  claim every signal: Signal { result.has(signal) == @has(signal) }
+
   var members = List<Signal>()
   for signal in 1..=64 {
     if @has(signal) { members.push(signal) }
@@ -117,8 +130,37 @@ pub fn SignalSet.grouped<T: Equal + Owned>(
   self,
   value_of: fn(Signal) -> T,
 ) -> List<(SignalSet, T)> {
+  claim every signal: Signal {
+    @has(signal) == any group in result { group.0.has(signal) }
+  }
+
+  claim every group in result {
+    every signal: Signal {
+      if group.0.has(signal) { group.1 == value_of(signal) }
+    }
+  }
+
+  claim every j in 0..result.size {
+    every i in 0..j { result[i].1 != result[j].1 }
+  }
+
   var groups = List<(SignalSet, T)>()
-  for signal in @list() {
+  members = @list()
+  for done, signal in members {
+    invariant every other: Signal {
+      members[..done].has(other) == any group in groups { group.0.has(other) }
+    }
+
+    invariant every group in groups {
+      every other: Signal {
+        if group.0.has(other) { group.1 == value_of(other) }
+      }
+    }
+
+    invariant every j in 0..groups.size {
+      every i in 0..j { groups[i].1 != groups[j].1 }
+    }
+
     value = value_of(signal)
     alone = SignalSet.of([signal])
     match groups.find_where(group => group.1 == value) {
