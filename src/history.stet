@@ -27,15 +27,33 @@ pub type History {
   threads: Tracker<Thread> = Tracker.new(),
   // Signals with the same forecast share a run, since programs often block them all at once.
   forecasts: Tracker<(SignalSet, Forecast)> = Tracker.new(),
-  followed: SignalSet,
+  pub readonly followed: SignalSet,
+  // For proofs alone: every sample, and when it was taken.
+  pub readonly samples: ProofOnly<List<Sample>> = proof_only([]),
+  pub readonly passes: ProofOnly<List<Pass>> = proof_only([]),
 }
+  claim @coverage.samples == @samples.size and @passes.size == @samples.size
+  claim @descriptors.passes == @passes
+    and @process_pending.passes == @passes
+    and @thread_pending.passes == @passes
+    and @threads.passes == @passes
+    and @forecasts.passes == @passes
 
-pub fn History.new(followed: SignalSet) -> History { History { followed } }
+pub fn History.new(followed: SignalSet) -> History {
+  claim result.followed == followed and result.samples.is_empty()
+
+  History { followed }
+}
 
 fn name_of(thread: Thread) -> ThreadName { ThreadName { id: thread.id, name: thread.name } }
 
 pub fn History.add(edit self, sample: Sample, start: Duration, end: Duration) {
+  claim @samples == old @samples + [sample] and @followed == old @followed
+  claim @passes == old @passes + [Pass { number: old @coverage.samples, start, end }]
+
   pass = Pass { number: @coverage.samples, start, end }
+  @samples = proof_only(@samples + [sample])
+  @passes = proof_only(@passes + [pass])
   @coverage.add(sample, pass)
   @threads.observe(sample.threads, pass)
   @descriptors.observe(sample.descriptors else [], pass)

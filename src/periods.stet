@@ -21,24 +21,118 @@ pub fn add_run<T: Equal>(edit runs: List<Run<T>>, take value: T, period: Period)
   }
 }
 
+pub spec fn Period.covers(self, number: Int) -> Bool { @first.number <= number <= @last.number }
+
+pub spec fn Pass.is_in(self, passes: [Pass]) -> Bool { passes.get(@number) == self }
+
+// The period has the true times of its ends, and of the samples on either side of it.
+pub spec fn Period.fits(self, passes: [Pass]) -> Bool {
+  @first.number <= @last.number
+    and @first.is_in(passes)
+    and @last.is_in(passes)
+    and @previous == passes.get(@first.number - 1)
+    and @next == passes.get(@last.number + 1)
+}
+
+// The value was seen in every sample of the period.
+pub spec fn was_seen<T: Equal>(value: T, period: Period, seen: [List<T>]) -> Bool {
+  every number, values in seen {
+    if period.covers(number) { values.has(value) }
+  }
+}
+
+// Some run has this value in this sample.
+pub spec fn shows<T: Equal>(runs: [Run<T>], value: T, number: Int) -> Bool {
+  any run in runs { run.value == value and run.period.covers(number) }
+}
+
+pub spec fn are_apart<T: Equal>(a: Run<T>, b: Run<T>) -> Bool {
+  a.value != b.value
+    or a.period.last.number < b.period.first.number
+    or b.period.last.number < a.period.first.number
+}
+
+pub spec fn has_no_overlap<T: Equal>(runs: [Run<T>]) -> Bool {
+  every j in 0..runs.size {
+    every i in 0..j { are_apart(runs[i], runs[j]) }
+  }
+}
+
 pub type Tracker<T: Key + Copy> {
   closed: List<Run<T>> = [],
   open: Map<T, Period> = Map(),
   latest: Pass? = none,
+  // For proofs alone: each sample's time, and the values that it had.
+  pub readonly passes: ProofOnly<List<Pass>> = proof_only([]),
+  pub readonly seen: ProofOnly<List<List<T>>> = proof_only([]),
 }
+  claim @seen.size == @passes.size and @latest == @passes.last()
+  claim every number, pass in @passes { pass.number == number }
+  claim every run in @closed {
+    run.period.fits(@passes)
+      and run.period.next is not none
+      and was_seen(run.value, run.period, @seen)
+  }
+  claim every value, period in @open {
+    period.fits(@passes) and period.next is none and was_seen(value, period, @seen)
+  }
+  claim has_no_overlap(@closed)
+  claim every run in @closed {
+    if @open.get(run.value) is some(period) { run.period.last.number < period.first.number }
+  }
+  claim every number, values in @seen {
+    every value in values {
+      shows(@closed, value, number) or (@open.get(value) is some(period) and period.covers(number))
+    }
+  }
 
-pub fn Tracker.new() -> Tracker<T> { Tracker {} }
+pub fn Tracker.new() -> Tracker<T> {
+  claim result.passes.is_empty()
+
+  Tracker {}
+}
 
 // Records the next sample, in which just these values were seen.
 pub fn Tracker.observe(edit self, values: [T], pass: Pass) {
   from values
+  proved require pass.number == @passes.size
+  claim @passes == old @passes + [pass] and @seen == old @seen + [values]
 
-  for value in values {
+  for at, value in values {
+    invariant every key, period in @open {
+      if values[..at].has(key) {
+        period == Period {
+          ..((old @open).get(key) else Period { previous: @latest, first: pass, last: pass }),
+          last: pass,
+        }
+      } else {
+        (old @open).get(key) == period
+      }
+    }
+
+    invariant every key, _ in old @open { @open.has(key) }
+    invariant every key in values[..at] { @open.has(key) }
+
     edit period = @open.get_or_insert(value, Period { previous: @latest, first: pass, last: pass })
     period.last = pass
   }
 
   for value, period in @open {
+    invariant (old @closed).is_prefix_of(@closed)
+    invariant every at in old @closed.size..@closed.size {
+      not _rest.has(@closed[at].value)
+        and @open.get(@closed[at].value) is some(ended)
+        and ended.last != pass
+        and @closed[at].period == Period { ..ended, next: pass }
+    }
+
+    invariant has_no_overlap(@closed)
+    invariant every key, ended in @open {
+      if not _rest.has(key) and ended.last != pass {
+        @closed.has(Run { value: key, period: Period { ..ended, next: pass } })
+      }
+    }
+
     if period.last != pass {
       @closed.push(Run { value, period: Period { ..period, next: pass } })
     }
@@ -46,10 +140,28 @@ pub fn Tracker.observe(edit self, values: [T], pass: Pass) {
 
   @open.retain((_, period) => period.last == pass)
   @latest = pass
+  @passes = proof_only(@passes + [pass])
+  @seen = proof_only(@seen + [values])
 }
 
 // Returns every run, in the order that they began.
 pub fn Tracker.runs(self) -> List<Run<T>> {
+  // The runs have all that was seen, just once, and nothing else.
+  claim every run in result {
+    run.period.fits(@passes) and was_seen(run.value, run.period, @seen)
+  }
+
+  claim every number, values in @seen {
+    every value in values { shows(result, value, number) }
+  }
+
+  claim has_no_overlap(result)
+  claim every j in 0..result.size {
+    every i in 0..j {
+      result[i].period.first.number <= result[j].period.first.number
+    }
+  }
+
   var runs = @closed + @open.map((value, period) => Run { value, period })
   runs.sort_by_int(run => run.period.first.number)
   runs
