@@ -21,8 +21,8 @@ pub data ThreadSignal { thread: ThreadName, signal: Signal }
 pub type History {
   pub readonly coverage: Coverage = Coverage.new(),
   pub readonly descriptors: Tracker<Descriptor> = Tracker.new(),
-  pub readonly process_pending: Tracker<Signal> = Tracker.new(),
-  pub readonly thread_pending: Tracker<ThreadSignal> = Tracker.new(),
+  process_pending: Tracker<Signal> = Tracker.new(),
+  thread_pending: Tracker<ThreadSignal> = Tracker.new(),
   // Threads are stored once, and only matched with each signal's periods when those are asked for.
   threads: Tracker<Thread> = Tracker.new(),
   // Signals with the same forecast share a run, since programs often block them all at once.
@@ -38,6 +38,26 @@ pub type History {
     and @thread_pending.passes == @passes
     and @threads.passes == @passes
     and @forecasts.passes == @passes
+  claim every number, sample in @samples {
+    every signal: Signal {
+      @process_pending.seen[number].has(signal) == sample.process_pending.has(signal)
+    }
+  }
+  claim every number, sample in @samples {
+    every item: ThreadSignal {
+      @thread_pending.seen[number].has(item) == is_pending_in(sample, item)
+    }
+  }
+
+pub spec fn ThreadName.names(self, thread: Thread) -> Bool {
+  @id == thread.id and @name == thread.name
+}
+
+pub spec fn is_pending_in(sample: Sample, item: ThreadSignal) -> Bool {
+  any thread in sample.threads {
+    item.thread.names(thread) and thread.pending.has(item.signal)
+  }
+}
 
 pub fn History.new(followed: SignalSet) -> History {
   claim result.followed == followed and result.samples.is_empty()
@@ -58,12 +78,48 @@ pub fn History.add(edit self, sample: Sample, start: Duration, end: Duration) {
   @threads.observe(sample.threads, pass)
   @descriptors.observe(sample.descriptors else [], pass)
   @process_pending.observe(sample.process_pending.list(), pass)
-  @thread_pending.observe(sample.threads.flat_map(pending_for), pass)
+  @thread_pending.observe(thread_signals(sample), pass)
   @forecasts.observe(@followed.grouped(signal => forecast.of(sample, signal)), pass)
 }
 
+fn thread_signals(sample: Sample) -> List<ThreadSignal> {
+  claim every item: ThreadSignal { result.has(item) == is_pending_in(sample, item) }
+
+  sample.threads.flat_map(pending_for)
+}
+
 fn pending_for(thread: Thread) -> List<ThreadSignal> {
+  claim every item: ThreadSignal {
+    result.has(item) == (item.thread.names(thread) and thread.pending.has(item.signal))
+  }
+
   thread.pending.list().map(signal => ThreadSignal { thread: name_of(thread), signal })
+}
+
+pub fn History.pending_for_process(self) -> List<Run<Signal>> {
+  // A signal is listed for just those samples in which it was pending for the whole process.
+  claim every number, sample in @samples {
+    every signal: Signal {
+      periods.shows(result, signal, number) == sample.process_pending.has(signal)
+    }
+  }
+
+  claim every run in result { run.period.fits(@passes) }
+
+  @process_pending.runs()
+}
+
+pub fn History.pending_for_threads(self) -> List<Run<ThreadSignal>> {
+  // A signal is listed for a thread in just those samples in which it was pending for that thread.
+  claim every number, sample in @samples {
+    every item: ThreadSignal {
+      periods.shows(result, item, number) == is_pending_in(sample, item)
+    }
+  }
+
+  claim every run in result { run.period.fits(@passes) }
+
+  @thread_pending.runs()
 }
 
 // The signals that the process ever had a handler or a descriptor for.

@@ -11,8 +11,8 @@ test "a signal pending for a thread is kept apart from one pending for the proce
   worker = Thread { id: 2, name: "worker", pending: SignalSet.of([10]) }
   history =
     history_of([Sample { threads: [Thread { id: 1, name: "main" }, worker], process_pending: hup }])
-  expect history.process_pending.runs().map(run => run.value) == [1]
-  expect history.thread_pending.runs().map(run => run.value)
+  expect history.pending_for_process().map(run => run.value) == [1]
+  expect history.pending_for_threads().map(run => run.value)
     == [ThreadSignal { thread: ThreadName { id: 2, name: "worker" }, signal: 10 }]
 }
 

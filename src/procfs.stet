@@ -71,6 +71,10 @@ fn thread_state(fields: Fields) -> ThreadState {
 }
 
 pub fn parse_status(file: [u8]) -> Status {
+  // As proc(5) has it, SigPnd is for the thread, and ShdPnd for the whole process.
+  claim if succeeds { result.thread.pending == Fields.parse(file).mask("SigPnd") }
+  claim if succeeds { result.process_pending == Fields.parse(file).mask("ShdPnd") }
+
   fields = Fields.parse(file)
   Status {
     thread: Thread {

@@ -21,8 +21,8 @@ pub fn text(watch: Watch, focus: SignalSet) -> Text {
     windows(history, focus),
     timelines(history, focus),
     listing("Signal descriptors", history.descriptors.runs(), describe_descriptor),
-    listing("Pending for the whole process", history.process_pending.runs(), signals.name),
-    listing("Pending for one thread", history.thread_pending.runs(), describe_thread_signal),
+    listing("Pending for the whole process", history.pending_for_process(), signals.name),
+    listing("Pending for one thread", history.pending_for_threads(), describe_thread_signal),
     sampling(watch),
   ]
 

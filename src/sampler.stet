@@ -2,7 +2,7 @@
 import io
 import ./procfs { Stat, Status }
 import ./sample { Descriptor, Sample, Thread }
-import ./signals { SignalSet }
+import ./signals { Signal, SignalSet }
 
 pub table Refusal | message: LogLine {
   no_process      | "there's no such process"
@@ -61,9 +61,20 @@ fn Sampler.read_sample(edit self) -> Sample? {
     statuses.push(status)
   }
 
-  threads = statuses.map(status => status.thread)
+  sample = combine(statuses, descriptors)
+  threads = sample.threads
   if not threads.any(thread => thread.id == witness and thread.state != :exited) { return none }
   @known = Map.of(threads, thread => (thread.id, @sigwait_mask(thread)))
+  sample
+}
+
+fn combine(statuses: [Status], take descriptors: List<Descriptor>?) -> Sample {
+  // Each thread keeps its own pending signals, and the process gets just the shared ones.
+  claim result.threads == statuses.map(status => status.thread)
+  claim every signal: Signal {
+    result.process_pending.has(signal)
+      == any status in statuses { status.process_pending.has(signal) }
+  }
 
   var process_pending = SignalSet {}
   for status in statuses {
@@ -71,7 +82,7 @@ fn Sampler.read_sample(edit self) -> Sample? {
   }
 
   Sample {
-    threads,
+    threads: statuses.map(status => status.thread),
     process_pending,
     descriptors,
     is_traced: statuses.any(status => status.is_traced),
