@@ -137,6 +137,7 @@ pub spec fn is_read(sample: Sample, signal: Signal) -> Bool {
   sample.descriptors is some(all) and any descriptor in all { descriptor.signals.has(signal) }
 }
 
+// There's a descriptor, and every observed thread blocks the signal.
 pub spec fn is_reliable(sample: Sample, signal: Signal) -> Bool {
   is_read(sample, signal) and every thread in sample.threads { thread.blocked.has(signal) }
 }
@@ -161,15 +162,15 @@ pub spec fn states_harm(outcomes: [Outcome], sample: Sample, signal: Signal) -> 
     and outcomes.has(:stops) == (has_exposed and action == :stop)
 }
 
+pub spec fn Forecast.describes(self, sample: Sample, signal: Signal) -> Bool {
+  @risk == risk_in(sample, signal)
+    and states_harm(@outcomes, sample, signal)
+    and (@descriptor == :reliable) == is_reliable(sample, signal)
+    and (@descriptor == :unknown) == (sample.descriptors is none)
+}
+
 pub fn of(sample: Sample, signal: Signal) -> Forecast {
-  claim result.risk == risk_in(sample, signal)
-  claim states_harm(result.outcomes, sample, signal)
-
-  // A descriptor is reliable just when there is one, and every observed thread blocks the signal.
-  claim (result.descriptor == :reliable) == is_reliable(sample, signal)
-
-  // Descriptors that couldn't be read are never taken to be absent.
-  claim (result.descriptor == :unknown) == (sample.descriptors is none)
+  claim result.describes(sample, signal)
 
   // A live thread that can take the signal from its descriptor is a danger, even if the signal is
   // handled or ignored.

@@ -5,6 +5,8 @@ import ./periods { Pass, Period, Run, Tracker }
 import ./sample { Descriptor, Sample, Thread }
 import ./signals { Signal, SignalSet }
 
+part proofs/history
+
 pub data ThreadName { id: Int, name: Text }
 
 // A thread that played a part in a period, and the first and last samples in which it did.
@@ -48,6 +50,32 @@ pub type History {
       @thread_pending.seen[number].has(item) == is_pending_in(sample, item)
     }
   }
+  claim every number, sample in @samples {
+    are_forecasts(@forecasts.seen[number], sample, @followed)
+  }
+
+// Each followed signal is in one group, which has its forecast.
+spec fn are_forecasts(
+  groups: [(SignalSet, Forecast)],
+  sample: Sample,
+  followed: SignalSet,
+) -> Bool {
+  (every signal: Signal {
+    followed.has(signal) == any group in groups { group.0.has(signal) }
+  })
+    and (every group in groups {
+      every signal: Signal {
+        if group.0.has(signal) { group.1.describes(sample, signal) }
+      }
+    })
+    and every a in groups {
+      every b in groups {
+        every signal: Signal {
+          if a.0.has(signal) and b.0.has(signal) { a == b }
+        }
+      }
+    }
+}
 
 pub spec fn ThreadName.names(self, thread: Thread) -> Bool {
   @id == thread.id and @name == thread.name
@@ -132,10 +160,47 @@ pub fn History.prepared_for(self) -> SignalSet {
 
 // Returns nothing for a signal that wasn't followed.
 pub fn History.forecasts_of(self, signal: Signal) -> List<Run<Forecast>> {
+  // Each sample is in just one run, whose forecast is true of it.
+  claim periods.are_unbroken(result) and periods.all_fit(result, @passes)
+  claim periods.end_of(result) == if @followed.has(signal) { @samples.size } else { 0 }
+
+  claim every run in result {
+    every number, sample in @samples {
+      if run.period.covers(number) { run.value.describes(sample, signal) }
+    }
+  }
+
   var runs = List<Run<Forecast>>()
-  for run in @forecasts.runs() {
+  all_runs = @forecasts.runs()
+  proof groups_follow_in_turn(self, all_runs, signal)
+  for at, run in all_runs {
+    invariant periods.are_unbroken(runs) and periods.all_fit(runs, @passes)
+    invariant if not @followed.has(signal) { runs.is_empty() }
+    invariant every i, other in all_runs {
+      if other.value.0.has(signal) {
+        if i < at {
+          other.period.last.number < periods.end_of(runs)
+        } else {
+          other.period.first.number >= periods.end_of(runs)
+        }
+      }
+    }
+
+    invariant every done in runs {
+      every number, sample in @samples {
+        if done.period.covers(number) { done.value.describes(sample, signal) }
+      }
+    }
+
     (group, shared_forecast) = run.value
-    if group.has(signal) { periods.add_run(edit runs, shared_forecast, run.period) }
+    if not group.has(signal) { continue }
+
+    // The sample after the runs so far is in some run, which can't be an earlier or a later one.
+    spec next = periods.end_of(runs)
+    prove next <= run.period.first.number < @samples.size
+    prove any other in all_runs { other.value.0.has(signal) and other.period.covers(next) }
+    prove run.period.first.number == next
+    periods.add_run(edit runs, shared_forecast, run.period)
   }
 
   runs
@@ -154,7 +219,13 @@ pub fn History.timeline(self, signal: Signal) -> List<Span> {
 pub fn History.windows(self, signal: Signal) -> List<Window> {
   // A window stays open while the risk lasts, even if the outcomes change.
   var runs = List<Run<Risk>>()
-  for run in @forecasts_of(signal) { periods.add_run(edit runs, run.value.risk, run.period) }
+  forecasts = @forecasts_of(signal)
+  for at, run in forecasts {
+    invariant periods.are_unbroken(runs) and periods.end_of(runs) == periods.end_of(forecasts[..at])
+
+    periods.add_run(edit runs, run.value.risk, run.period)
+  }
+
   runs.retain(run => run.value != :safe)
   culprits = @sightings(runs, (thread, risk) => forecast.is_to_blame(thread, signal, risk))
   List.filled_by(runs.size, at => Window {

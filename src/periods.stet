@@ -14,6 +14,20 @@ pub data Run<T> { value: T, period: Period }
 
 // Adds a run that directly follows the others, or lengthens the last if it has the same value.
 pub fn add_run<T: Equal>(edit runs: List<Run<T>>, take value: T, period: Period) {
+  proved require are_unbroken(runs) and period.first.number == end_of(runs)
+  proved require period.first.number <= period.last.number
+  claim are_unbroken(runs) and end_of(runs) == period.last.number + 1
+  claim every other: T {
+    every number: Int {
+      shows(runs, other, number)
+        == (shows(old runs, other, number) or (other == old value and period.covers(number)))
+    }
+  }
+
+  claim every passes: List<Pass> {
+    if all_fit(old runs, passes) and period.fits(passes) { all_fit(runs, passes) }
+  }
+
   if edit runs.last() is some(open) and open.value == value {
     open.period = Period { ..open.period, last: period.last, next: period.next }
   } else {
@@ -32,6 +46,30 @@ pub spec fn Period.fits(self, passes: [Pass]) -> Bool {
     and @last.is_in(passes)
     and @previous == passes.get(@first.number - 1)
     and @next == passes.get(@last.number + 1)
+}
+
+pub spec fn all_fit<T>(runs: [Run<T>], passes: [Pass]) -> Bool {
+  every run in runs { run.period.fits(passes) }
+}
+
+// Each run ends before the next begins.
+pub spec fn are_in_order<T>(runs: [Run<T>]) -> Bool {
+  (every run in runs { run.period.first.number <= run.period.last.number })
+    and every j in 0..runs.size {
+      every i in 0..j { runs[i].period.last.number < runs[j].period.first.number }
+    }
+}
+
+// The runs begin with the first sample, and skip none.
+pub spec fn are_unbroken<T>(runs: [Run<T>]) -> Bool {
+  are_in_order(runs) and every i, run in runs {
+    run.period.first.number == if i == 0 { 0 } else { runs[i - 1].period.last.number + 1 }
+  }
+}
+
+// The number of the sample that comes after these runs.
+pub spec fn end_of<T>(runs: [Run<T>]) -> Int {
+  if runs.last() is some(run) { run.period.last.number + 1 } else { 0 }
 }
 
 // The value was seen in every sample of the period.
@@ -144,23 +182,22 @@ pub fn Tracker.observe(edit self, values: [T], pass: Pass) {
   @seen = proof_only(@seen + [values])
 }
 
-// Returns every run, in the order that they began.
-pub fn Tracker.runs(self) -> List<Run<T>> {
-  // The runs have all that was seen, just once, and nothing else.
-  claim every run in result {
-    run.period.fits(@passes) and was_seen(run.value, run.period, @seen)
-  }
-
-  claim every number, values in @seen {
-    every value in values { shows(result, value, number) }
-  }
-
-  claim has_no_overlap(result)
-  claim every j in 0..result.size {
-    every i in 0..j {
-      result[i].period.first.number <= result[j].period.first.number
+// The runs have all that was seen, just once, and nothing else. They're in the order that they
+// began.
+pub spec fn Tracker.has_runs(self, runs: [Run<T>]) -> Bool {
+  all_fit(runs, @passes)
+    and (every run in runs { was_seen(run.value, run.period, @seen) })
+    and (every number, values in @seen {
+      every value in values { shows(runs, value, number) }
+    })
+    and has_no_overlap(runs)
+    and every j in 0..runs.size {
+      every i in 0..j { runs[i].period.first.number <= runs[j].period.first.number }
     }
-  }
+}
+
+pub fn Tracker.runs(self) -> List<Run<T>> {
+  claim @has_runs(result)
 
   var runs = @closed + @open.map((value, period) => Run { value, period })
   runs.sort_by_int(run => run.period.first.number)
