@@ -72,6 +72,15 @@ pub spec fn end_of<T>(runs: [Run<T>]) -> Int {
   if runs.last() is some(run) { run.period.last.number + 1 } else { 0 }
 }
 
+pub proof fn leave_none_out<T>(runs: [Run<T>]) {
+  require are_unbroken(runs)
+  claim every number in 0..end_of(runs) {
+    any run in runs { run.period.covers(number) }
+  }
+
+  if runs.size > 0 { leave_none_out(runs[..runs.size - 1]) }
+}
+
 // The value was seen in every sample of the period.
 pub spec fn was_seen<T: Equal>(value: T, period: Period, seen: [List<T>]) -> Bool {
   every number, values in seen {
