@@ -5,7 +5,7 @@ import ./periods { Pass, Period, Run, Tracker }
 import ./sample { Descriptor, Sample, Thread }
 import ./signals { Signal, SignalSet }
 
-part proofs/history
+part sightings, proofs/history
 
 pub data ThreadName { id: Int, name: Text }
 
@@ -54,29 +54,6 @@ pub type History {
   claim every number, sample in @samples {
     are_forecasts(@forecasts.seen[number], sample, @followed)
   }
-
-// Each followed signal is in one group, which has its forecast.
-spec fn are_forecasts(
-  groups: [(SignalSet, Forecast)],
-  sample: Sample,
-  followed: SignalSet,
-) -> Bool {
-  (every signal: Signal {
-    followed.has(signal) == any group in groups { group.0.has(signal) }
-  })
-    and (every group in groups {
-      every signal: Signal {
-        if group.0.has(signal) { group.1.describes(sample, signal) }
-      }
-    })
-    and every a in groups {
-      every b in groups {
-        every signal: Signal {
-          if a.0.has(signal) and b.0.has(signal) { a == b }
-        }
-      }
-    }
-}
 
 pub spec fn ThreadName.names(self, thread: Thread) -> Bool {
   @id == thread.id and @name == thread.name
@@ -330,159 +307,4 @@ fn History.risks(self, signal: Signal) -> List<Run<Risk>> {
 
   runs.retain(run => run.value != :safe)
   runs
-}
-
-pub spec fn Sighting.includes(self, thread: Thread, number: Int) -> Bool {
-  @thread.names(thread) and @first.number <= number <= @last.number
-}
-
-// Each thread that had a part in a sample of the period is listed, for a time that includes it.
-pub spec fn History.lists_all(
-  self,
-  listed: [Sighting],
-  period: Period,
-  has_part: fn(Thread) -> Bool,
-) -> Bool {
-  every number, sample in @samples {
-    every thread in sample.threads {
-      if period.covers(number) and has_part(thread) {
-        any seen in listed { seen.includes(thread, number) }
-      }
-    }
-  }
-}
-
-// The thread's first and last samples are in the period, and it had a part in both.
-pub spec fn History.bears_out(
-  self,
-  seen: Sighting,
-  period: Period,
-  has_part: fn(Thread) -> Bool,
-) -> Bool {
-  period.first.number <= seen.first.number <= seen.last.number <= period.last.number
-    and @had_part(seen.thread, seen.first, has_part)
-    and @had_part(seen.thread, seen.last, has_part)
-}
-
-pub spec fn History.had_part(
-  self,
-  name: ThreadName,
-  pass: Pass,
-  has_part: fn(Thread) -> Bool,
-) -> Bool {
-  pass.is_in(@passes)
-    and any thread in @samples[pass.number].threads { name.names(thread) and has_part(thread) }
-}
-
-// For each of these runs, finds the threads that had a part in it. They're listed in the order that
-// they took it up, and then by ID.
-fn History.sightings<T>(
-  self,
-  runs: [Run<T>],
-  has_part: fn(Thread, T) -> Bool,
-) -> List<List<Sighting>> {
-  proved require periods.are_in_order(runs) and periods.all_fit(runs, @passes)
-  claim result.size == runs.size
-  claim every at, run in runs {
-    @lists_all(result[at], run.period, thread => has_part(thread, run.value))
-  }
-
-  claim every at, run in runs {
-    every seen in result[at] {
-      @bears_out(seen, run.period, thread => has_part(thread, run.value))
-    }
-  }
-
-  var found = List.filled(runs.size, Map<ThreadName, Sighting>())
-  stints = @threads.runs()
-  for done, stint in stints {
-    invariant found.size == runs.size
-    invariant every i, run in runs {
-      every name, seen in found[i] {
-        seen.thread == name and @bears_out(seen, run.period, thread => has_part(thread, run.value))
-      }
-    }
-
-    invariant every i, run in runs {
-      every other in stints[..done] {
-        if has_part(other.value, run.value) { is_noted(found[i], other, run.period) }
-      }
-    }
-
-    from = runs.partition_point(run => run.period.last.number < stint.period.first.number)
-    for at in from..runs.size {
-      invariant found.size == runs.size
-      invariant every i, run in runs {
-        every name, seen in found[i] {
-          seen.thread == name
-            and @bears_out(seen, run.period, thread => has_part(thread, run.value))
-        }
-      }
-
-      invariant every i, run in runs {
-        every other in stints[..done] {
-          if has_part(other.value, run.value) { is_noted(found[i], other, run.period) }
-        }
-      }
-
-      invariant every i in 0..at {
-        if has_part(stint.value, runs[i].value) { is_noted(found[i], stint, runs[i].period) }
-      }
-
-      period = runs[at].period
-      if period.first.number > stint.period.last.number { break }
-      if has_part(stint.value, runs[at].value) { note(edit found[at], stint, period) }
-    }
-  }
-
-  prove every i, run in runs {
-    every number, sample in @samples {
-      every thread in sample.threads {
-        if run.period.covers(number) and has_part(thread, run.value) {
-          found[i].get(ThreadName { id: thread.id, name: thread.name }) is some(seen)
-            and seen.includes(thread, number)
-        }
-      }
-    }
-  } by {
-    prove periods.shows(stints, thread, number)
-  }
-
-  found.map(in_order)
-}
-
-fn in_order(found: Map<ThreadName, Sighting>) -> List<Sighting> {
-  claim every _, seen in found { result.has(seen) }
-  claim every seen in result {
-    any _, other in found { other == seen }
-  }
-
-  found.values().sorted_by(seen => (seen.first.number, seen.thread.id))
-}
-
-spec fn is_noted(found: Map<ThreadName, Sighting>, stint: Run<Thread>, period: Period) -> Bool {
-  first = max(period.first.number, stint.period.first.number)
-  last = min(period.last.number, stint.period.last.number)
-  first > last
-    or (found.get(ThreadName { id: stint.value.id, name: stint.value.name }) is some(seen)
-      and seen.first.number <= first
-      and last <= seen.last.number)
-}
-
-// Widens a thread's sighting to take in the part of this stint that's in the period.
-fn note(edit found: Map<ThreadName, Sighting>, stint: Run<Thread>, period: Period) {
-  thread = name_of(stint.value)
-  first = later(period.first, stint.period.first)
-  last = earlier(period.last, stint.period.last)
-  edit seen = found.get_or_insert(thread, Sighting { thread, first, last })
-  seen.first = earlier(seen.first, first)
-  seen.last = later(seen.last, last)
-}
-
-fn earlier(a: Pass, b: Pass) -> Pass {
-  if a.number <= b.number { a } else { b }
-}
-
-fn later(a: Pass, b: Pass) -> Pass {
-  if a.number >= b.number { a } else { b }
 }

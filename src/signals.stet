@@ -96,11 +96,7 @@ pub fn SignalSet.of(members: [Signal]) -> SignalSet {
   claim every signal: Signal { result.has(signal) == members.has(signal) }
 
   var bits: u64 = 0
-  for at, signal in members {
-    invariant every other: Signal { SignalSet { bits }.has(other) == members[..at].has(other) }
-
-    bits |= u64(1) << (signal - 1)
-  }
+  for signal in members { bits |= u64(1) << (signal - 1) }
 
   SignalSet { bits }
 }
@@ -155,10 +151,6 @@ pub fn SignalSet.grouped<T: Equal + Owned>(
       every other: Signal {
         if group.0.has(other) { group.1 == value_of(other) }
       }
-    }
-
-    invariant every j in 0..groups.size {
-      every i in 0..j { groups[i].1 != groups[j].1 }
     }
 
     value = value_of(signal)

@@ -1,5 +1,28 @@
-// Lemmas for the claims in history.stet.
+// What only the proofs in history.stet and sightings.stet need.
 part of history
+
+// Each followed signal is in one group, which has its forecast.
+spec fn are_forecasts(
+  groups: [(SignalSet, Forecast)],
+  sample: Sample,
+  followed: SignalSet,
+) -> Bool {
+  (every signal: Signal {
+    followed.has(signal) == any group in groups { group.0.has(signal) }
+  })
+    and (every group in groups {
+      every signal: Signal {
+        if group.0.has(signal) { group.1.describes(sample, signal) }
+      }
+    })
+    and every a in groups {
+      every b in groups {
+        every signal: Signal {
+          if a.0.has(signal) and b.0.has(signal) { a == b }
+        }
+      }
+    }
+}
 
 // The runs whose groups have a signal come one after another, and cover every sample.
 proof fn groups_follow_in_turn(
@@ -39,4 +62,34 @@ proof fn groups_follow_in_turn(
       any run in runs { run.value.0.has(signal) and run.period.covers(number) }
     }
   }
+}
+
+// What has been found for each run is true, and takes in all of these stints.
+spec fn History.has_found<T>(
+  self,
+  found: [Map<ThreadName, Sighting>],
+  runs: [Run<T>],
+  stints: [Run<Thread>],
+  has_part: fn(Thread, T) -> Bool,
+) -> Bool {
+  found.size == runs.size
+    and (every i, run in runs {
+      every name, seen in found[i] {
+        seen.thread == name and @bears_out(seen, run.period, thread => has_part(thread, run.value))
+      }
+    })
+    and every i, run in runs {
+      every stint in stints {
+        if has_part(stint.value, run.value) { is_noted(found[i], stint, run.period) }
+      }
+    }
+}
+
+spec fn is_noted(found: Map<ThreadName, Sighting>, stint: Run<Thread>, period: Period) -> Bool {
+  first = max(period.first.number, stint.period.first.number)
+  last = min(period.last.number, stint.period.last.number)
+  first > last
+    or (found.get(ThreadName { id: stint.value.id, name: stint.value.name }) is some(seen)
+      and seen.first.number <= first
+      and last <= seen.last.number)
 }
