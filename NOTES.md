@@ -33,6 +33,8 @@
   five longest, and the unseen time at each end. Times are rounded outward.
 - Signals with the same history are listed together. A window names all of its threads, and a
   timeline the first three. A thread that changes its name is listed under each.
+- A thread's times in a window run from the first sample in which it was to blame to the last. They're
+  marked "on and off" if it wasn't to blame in some sample between those.
 - Real-time signals are named as glibc does, so SIGRTMIN is 34.
 - Exit code 3 means that no danger was seen, but there was no sample, descriptors couldn't be read,
   or a signal's fate depends on what `sigwait` waits for.

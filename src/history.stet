@@ -10,7 +10,12 @@ part sightings, proofs/history
 pub data ThreadName { id: Int, name: Text }
 
 // A thread that played a part in a period, and the first and last samples in which it did.
-pub data Sighting { thread: ThreadName, first: Pass, last: Pass }
+pub data Sighting {
+  thread: ThreadName,
+  first: Pass,
+  last: Pass,
+  is_steady: Bool = true,  // whether it also did in every sample between those
+}
 
 // A period in which a signal's forecast stayed the same, with the threads that could take it.
 pub data Span { forecast: Forecast, period: Period, takers: List<Sighting> }

@@ -60,21 +60,25 @@ fn Scene.risk(self) -> Risk {
   if not @has_handler { :harm } else if @has_descriptor { :bypass } else { :safe }
 }
 
-// Each thread that leaves the signal open in these scenes, as (first sample, ID, last sample).
-fn open_threads(scenes: [Scene], first: Int, last: Int) -> List<(Int, Int, Int)> {
-  var found = List<(Int, Int, Int)>()
+// Each thread that leaves the signal open in these scenes, as (first sample, ID, last sample,
+// whether it's open all the while).
+fn open_threads(scenes: [Scene], first: Int, last: Int) -> List<(Int, Int, Int, Bool)> {
+  var found = List<(Int, Int, Int, Bool)>()
   for id in 0..3 {
     part = scenes[first..last + 1]
     from = part.find_where(scene => scene.masks[id] == :open) else continue
     to = part.find_last_where(scene => scene.masks[id] == :open) else continue
-    found.push((first + from, id, first + to))
+    is_steady = part[from..to + 1].all(scene => scene.masks[id] == :open)
+    found.push((first + from, id, first + to, is_steady))
   }
 
   found.sorted()
 }
 
-fn numbers(sightings: [Sighting]) -> List<(Int, Int, Int)> {
-  sightings.map(seen => (Int(seen.first.number), seen.thread.id, Int(seen.last.number)))
+fn numbers(sightings: [Sighting]) -> List<(Int, Int, Int, Bool)> {
+  sightings.map(
+    seen => (Int(seen.first.number), seen.thread.id, Int(seen.last.number), seen.is_steady)
+  )
 }
 
 test "the windows are just the stretches of risk, and name just the open threads" (

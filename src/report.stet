@@ -74,9 +74,9 @@ fn window_text(group: SignalSet, harm: Str, window: Window) -> Text {
   var out = "  {group.names()} {danger}: {wording.period(period)}, {wording.samples(period.sample_count())}\n"
   out.add("    {edges(period)}\n")
   for culprit in window.culprits {
-    out.add(
-      "    Thread {wording.thread(culprit.thread)} {fault}: {wording.range(culprit.first, culprit.last)}\n"
-    )
+    times = wording.range(culprit.first, culprit.last)
+      + if culprit.is_steady { "" } else { ", on and off" }
+    out.add("    Thread {wording.thread(culprit.thread)} {fault}: {times}\n")
   }
 
   out

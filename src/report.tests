@@ -84,6 +84,21 @@ test "a window names every thread, though a timeline doesn't" {
   expect report.contains("may go to threads 0 (pool), 1 (pool), 2 (pool) and 2 more\n")
 }
 
+test "a thread isn't blamed for the middle of a window if it blocked the signal there" {
+  report = text(
+    watch_of([
+      Sample { threads: [open, library] },
+      Sample { threads: [blocking, Thread { ..library, blocked: SignalSet.of([10]) }] },
+      Sample { threads: [open, library] },
+    ]),
+    hup,
+  )
+  expect report.contains(
+    "(gateway) leaves it unblocked, with no handler: 0.000s to 0.201s, on and off\n"
+  )
+  expect report.contains("(modbus) leaves it unblocked, with no handler: 0.000s to 0.201s\n")
+}
+
 test "each risk has its own words" {
   bypassed = Sample { threads: [Thread { ..open, caught: hup }], descriptors: reader }
   expect text(watch_of([bypassed]), hup).contains("SIGHUP can miss its descriptor")

@@ -21,26 +21,24 @@ pub spec fn History.lists_all(
   }
 }
 
-// The thread's first and last samples are in the period, and it had a part in both.
+// The thread's first and last samples are in the period. It had a part in both, and in all those
+// between them if it's called steady.
 pub spec fn History.bears_out(
   self,
   seen: Sighting,
   period: Period,
   has_part: fn(Thread) -> Bool,
 ) -> Bool {
-  period.first.number <= seen.first.number <= seen.last.number <= period.last.number
-    and @had_part(seen.thread, seen.first, has_part)
-    and @had_part(seen.thread, seen.last, has_part)
-}
-
-pub spec fn History.had_part(
-  self,
-  name: ThreadName,
-  pass: Pass,
-  has_part: fn(Thread) -> Bool,
-) -> Bool {
-  pass.is_in(@passes)
-    and any thread in @samples[pass.number].threads { name.names(thread) and has_part(thread) }
+  first = seen.first.number
+  last = seen.last.number
+  period.first.number <= first <= last <= period.last.number
+    and seen.first.is_in(@passes)
+    and seen.last.is_in(@passes)
+    and every number, sample in @samples {
+      if number == first or number == last or (seen.is_steady and first < number < last) {
+        any thread in sample.threads { seen.thread.names(thread) and has_part(thread) }
+      }
+    }
 }
 
 // For each of these runs, finds the threads that had a part in it. They're listed in the order that
@@ -111,6 +109,10 @@ fn note(edit found: Map<ThreadName, Sighting>, stint: Run<Thread>, period: Perio
   first = later(period.first, stint.period.first)
   last = earlier(period.last, stint.period.last)
   edit seen = found.get_or_insert(thread, Sighting { thread, first, last })
+  if first.number > seen.last.number + 1 or last.number < seen.first.number - 1 {
+    seen.is_steady = false
+  }
+
   seen.first = earlier(seen.first, first)
   seen.last = later(seen.last, last)
 }
