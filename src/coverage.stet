@@ -22,6 +22,22 @@ pub type Coverage {
   pub readonly traced: Size = 0,
 }
 
+// The first and last samples are on record, no gap was longer than the longest on record, and each
+// sample that couldn't see something is counted.
+pub spec fn Coverage.sums_up(self, samples: [Sample], passes: [Pass]) -> Bool {
+  opaque
+
+  @first == passes.first()
+    and @last == passes.last()
+    and @missing_descriptors == samples.count(sample => sample.descriptors is none)
+    and @missing_threads == samples.count(sample => sample.has_missed_threads)
+    and @traced == samples.count(sample => sample.is_traced)
+    and every number in 1..passes.size {
+      @longest_gaps.first() is some(longest)
+        and longest.to - longest.from >= passes[number].end - passes[number - 1].start
+    }
+}
+
 pub fn Coverage.new() -> Coverage { Coverage {} }
 
 pub fn Coverage.add(edit self, sample: Sample, pass: Pass) {

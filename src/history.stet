@@ -40,6 +40,8 @@ pub type History {
   pub readonly passes: ProofOnly<List<Pass>> = proof_only([]),
 }
   claim @coverage.samples == @samples.size and @passes.size == @samples.size
+  claim @coverage.sums_up(@samples, @passes)
+  // The trackers have been shown just what the samples had.
   claim @descriptors.passes == @passes
     and @process_pending.passes == @passes
     and @thread_pending.passes == @passes
@@ -90,7 +92,13 @@ pub fn History.add(edit self, sample: Sample, start: Duration, end: Duration) {
   @descriptors.observe(sample.descriptors else [], pass)
   @process_pending.observe(sample.process_pending.list(), pass)
   @thread_pending.observe(thread_signals(sample), pass)
-  @forecasts.observe(@followed.grouped(signal => forecast.of(sample, signal)), pass)
+  @forecasts.observe(forecasts_in(sample, @followed), pass)
+}
+
+fn forecasts_in(sample: Sample, followed: SignalSet) -> List<(SignalSet, Forecast)> {
+  claim are_forecasts(result, sample, followed)
+
+  followed.grouped(signal => forecast.of(sample, signal))
 }
 
 fn thread_signals(sample: Sample) -> List<ThreadSignal> {
@@ -183,7 +191,7 @@ pub fn History.forecasts_of(self, signal: Signal) -> List<Run<Forecast>> {
     prove next <= run.period.first.number < @samples.size
     prove any other in all_runs { other.value.0.has(signal) and other.period.covers(next) }
     prove run.period.first.number == next
-    periods.add_run(edit runs, shared_forecast, run.period)
+    periods.add_run(edit runs, shared_forecast, run.period, @passes)
   }
 
   runs
@@ -307,7 +315,7 @@ fn History.risks(self, signal: Signal) -> List<Run<Risk>> {
       }
     }
 
-    periods.add_run(edit runs, run.value.risk, run.period)
+    periods.add_run(edit runs, run.value.risk, run.period, @passes)
   }
 
   runs.retain(run => run.value != :safe)

@@ -13,19 +13,21 @@ pub fn Period.sample_count(self) -> Int { @last.number - @first.number + 1 }
 pub data Run<T> { value: T, period: Period }
 
 // Adds a run that directly follows the others, or lengthens the last if it has the same value.
-pub fn add_run<T: Equal>(edit runs: List<Run<T>>, take value: T, period: Period) {
+pub fn add_run<T: Equal>(
+  edit runs: List<Run<T>>,
+  take value: T,
+  period: Period,
+  passes: ProofOnly<List<Pass>>,
+) {
   proved require are_unbroken(runs) and period.first.number == end_of(runs)
-  proved require period.first.number <= period.last.number
+  proved require all_fit(runs, passes) and period.fits(passes)
+  claim all_fit(runs, passes)
   claim are_unbroken(runs) and end_of(runs) == period.last.number + 1
   claim every other: T {
     every number: Int {
       shows(runs, other, number)
         == (shows(old runs, other, number) or (other == old value and period.covers(number)))
     }
-  }
-
-  claim every passes: List<Pass> {
-    if all_fit(old runs, passes) and period.fits(passes) { all_fit(runs, passes) }
   }
 
   if edit runs.last() is some(open) and open.value == value {

@@ -7,6 +7,8 @@ spec fn are_forecasts(
   sample: Sample,
   followed: SignalSet,
 ) -> Bool {
+  opaque
+
   (every signal: Signal {
     followed.has(signal) == any group in groups { group.0.has(signal) }
   })
