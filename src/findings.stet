@@ -1,5 +1,8 @@
 // Decides which signals deserve a warning, and what the watch comes to.
-import ./signals { SignalSet, sighup }
+import ./forecast { Risk }
+import ./history { History, is_expected }
+import ./periods
+import ./signals { Signal, SignalSet, sighup }
 import ./watch { Watch }
 
 pub table Verdict | exit_code: u8 {
@@ -12,19 +15,92 @@ pub table Verdict | exit_code: u8 {
 // Most signals kill most programs by design. So unless the user chose some, the focus is on the
 // usual signal for a reload, those that the process seems to expect, and any that it died of.
 pub fn default_focus(watch: Watch) -> SignalSet {
+  claim result.has(sighup)
+  claim every signal: Signal {
+    every sample in watch.history.samples {
+      if is_expected(sample, signal) and signals.can_be_request(signal) { result.has(signal) }
+    }
+  }
+
   var candidates = watch.history.prepared_for().list() + [sighup]
   if watch.ending is :killed(signal) { candidates.push(signal) }
   SignalSet.of(candidates.filter(signals.can_be_request))
 }
 
+// Some sample gave one of these signals this risk.
+pub spec fn had_risk(history: History, focus: SignalSet, risk: Risk) -> Bool {
+  any signal: Signal {
+    focus.has(signal) and any sample in history.samples { forecast.risk_in(sample, signal) == risk }
+  }
+}
+
 pub fn verdict(watch: Watch, focus: SignalSet) -> Verdict {
+  // Nothing is known of a signal that wasn't followed, so it would look safe.
+  proved require every signal: Signal {
+    if focus.has(signal) { watch.history.followed.has(signal) }
+  }
+
+  spec samples = watch.history.samples
+  claim result.exit_code
+    == if watch.ending is :failed(_) {
+      2
+    } else if had_risk(watch.history, focus, :harm) or had_risk(watch.history, focus, :bypass) {
+      1
+    } else if had_risk(watch.history, focus, :unclear)
+        or samples.is_empty()
+        or any sample in samples { sample.descriptors is none } {
+          3
+        } else {
+          0
+        }
+
+  // The all-clear is never given if a thread could have let one of these signals kill or stop the
+  // process, or have taken it from its descriptor.
+  claim every signal: Signal {
+    every sample in samples {
+      every thread in sample.threads {
+        if result.exit_code == 0 and focus.has(signal) {
+          not forecast.endangers(thread, signal)
+            and not (forecast.is_read(sample, signal) and forecast.is_open_to(thread, signal))
+        }
+      }
+    }
+  }
+
   if watch.ending is :failed(_) { return :failed }
 
-  history = watch.history
-  risks = focus.list().flat_map(signal => history.forecasts_of(signal).map(run => run.value.risk))
+  risks = risks_seen(watch.history, focus)
   if risks.has(:harm) or risks.has(:bypass) { return :dangerous }
 
-  coverage = history.coverage
+  coverage = watch.history.coverage
   is_blind = coverage.samples == 0 or coverage.missing_descriptors > 0
   if is_blind or risks.has(:unclear) { :unclear } else { :nothing_seen }
+}
+
+fn risks_seen(history: History, focus: SignalSet) -> List<Risk> {
+  proved require every signal: Signal {
+    if focus.has(signal) { history.followed.has(signal) }
+  }
+
+  claim every risk: Risk {
+    if risk != :safe { result.has(risk) == had_risk(history, focus, risk) }
+  }
+
+  focus.list().flat_map(signal => risks_of(history, signal))
+}
+
+fn risks_of(history: History, signal: Signal) -> List<Risk> {
+  claim every risk: Risk {
+    if history.followed.has(signal) {
+      result.has(risk) == any sample in history.samples { forecast.risk_in(sample, signal) == risk }
+    }
+  }
+
+  runs = history.forecasts_of(signal)
+  proof periods.leave_none_out(runs)
+  prove every run in runs {
+    run.value.describes(history.samples[run.period.first.number], signal)
+  }
+
+  runs.map(run => run.value.risk)
 }

@@ -49,6 +49,9 @@ pub type History {
     and @forecasts.passes == @passes
   claim every number, sample in @samples { @threads.seen[number] == sample.threads }
   claim every number, sample in @samples {
+    @descriptors.seen[number] == (sample.descriptors else [])
+  }
+  claim every number, sample in @samples {
     every signal: Signal {
       @process_pending.seen[number].has(signal) == sample.process_pending.has(signal)
     }
@@ -141,11 +144,35 @@ pub fn History.pending_for_threads(self) -> List<Run<ThreadSignal>> {
   @thread_pending.runs()
 }
 
+pub spec fn is_expected(sample: Sample, signal: Signal) -> Bool {
+  forecast.is_read(sample, signal) or any thread in sample.threads { thread.caught.has(signal) }
+}
+
 // The signals that the process ever had a handler or a descriptor for.
 pub fn History.prepared_for(self) -> SignalSet {
+  claim every signal: Signal {
+    every sample in @samples {
+      if is_expected(sample, signal) { result.has(signal) }
+    }
+  }
+
+  stints = @threads.runs()
+  descriptors = @descriptors.runs()
   var found = SignalSet {}
-  for run in @threads.runs() { found = found.union(run.value.caught) }
-  for run in @descriptors.runs() { found = found.union(run.value.signals) }
+  for run in stints { found = found.union(run.value.caught) }
+  for run in descriptors { found = found.union(run.value.signals) }
+  prove every signal: Signal {
+    every run in stints {
+      if run.value.caught.has(signal) { found.has(signal) }
+    }
+  }
+
+  prove every signal: Signal {
+    every run in descriptors {
+      if run.value.signals.has(signal) { found.has(signal) }
+    }
+  }
+
   found
 }
 
