@@ -69,6 +69,19 @@ fn complain(message: Str) -> u8 {
 }
 
 fn main() -> u8 {
+  // After a watch, the exit code is the verdict on the same signals as the report, or else an
+  // error.
+  claim observe never called
+    or result == 2
+    or (last findings.verdict returned verdict and result == verdict.exit_code)
+  claim before findings.verdict(judged, judged_focus) {
+    last report.text(reported, reported_focus) returned written
+      and identical(reported, judged)
+      and reported_focus == judged_focus
+      and last deliver(delivered, _) returned _
+      and delivered == written
+  }
+
   options = cli.read<Options>("sigwho") catch e { return cli.report(e) }
   chosen = options.chosen_signals()
   plan = Plan {

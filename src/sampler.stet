@@ -76,6 +76,8 @@ fn combine(statuses: [Status], take descriptors: List<Descriptor>?) -> Sample {
       == any status in statuses { status.process_pending.has(signal) }
   }
 
+  claim result.is_traced == any status in statuses { status.is_traced }
+
   var process_pending = SignalSet {}
   for status in statuses {
     process_pending = process_pending.union(status.process_pending)
@@ -101,6 +103,10 @@ fn Sampler.find_live_thread(self) -> Int? {
 
 // A listing can skip live threads if others exit meanwhile, so the known ones are always included.
 fn Sampler.thread_ids(self) -> List<Int> {
+  claim if succeeds {
+    every id, _ in @known { result.has(id) }
+  }
+
   folder: Path = "/proc/{@process_id}/task"
   names = io.list_names(folder) catch e {
     fail_unless_gone(folder, e)

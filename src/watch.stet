@@ -104,6 +104,15 @@ fn keep_sampling(
   plan: Plan,
   interrupts: sockets.SignalQueue,
 ) -> Ending {
+  // The process is only said to have ended if the sampler found that it had.
+  claim if succeeds and result == :process_ended { last Sampler.next returned :ended }
+
+  // Each sample that's taken is recorded as it is.
+  claim after Sampler.next returned :seen(_) { History.add called }
+  claim before History.add(_, sample, _, _) {
+    last Sampler.next returned :seen(taken) and taken == sample
+  }
+
   loop {
     start = Clock.monotonic() - origin
     reading = sampler.next()
