@@ -34,9 +34,13 @@ pub data Watch {
 }
 
 pub fn attach(process_id: Int, plan: Plan, interrupts: sockets.SignalQueue) -> Watch {
+  // The age is read after the origin, so that a delay between the two can't go uncounted.
+  claim before Process.read_clock(_) { Clock.monotonic called }
+
   sampler = Sampler.open(process_id)
+  origin = Clock.monotonic()
   age = 1us * (Process.read_clock(:since_boot) / 1000) - sampler.started
-  follow(sampler, Clock.monotonic(), age, plan, interrupts)
+  follow(sampler, origin, age, plan, interrupts)
 }
 
 // Starts a command, and watches it from that moment.
