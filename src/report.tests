@@ -160,3 +160,111 @@ test "any samples can be reported, and no thread's name can drive the terminal" 
   report = text(watch_of(samples, chosen), chosen)
   expect report.bytes.all(byte => byte >= ' ' or byte == '\n')
 }
+
+// The test below reads a report as a person would, and checks it against each sample. Its model
+// works from these plain facts about two signals, and uses none of the program's rules.
+data Stance { blocks: Bool, is_pending: Bool }
+type Action = default | handler | ignore
+data Setup { threads: [Stance; 3], action: Action, has_descriptor: Bool, is_pending: Bool }
+data Scene { setups: [Setup; 2], is_present: [Bool; 3] }
+type Scenes = List<Scene> where 1 <= it.size <= 8
+
+const signal_names: List<Text> = ["SIGHUP", "SIGINT"]
+
+fn Scene.signals_where(self, holds: fn(Setup) -> Bool) -> SignalSet {
+  SignalSet {
+    bits: (if holds(@setups[0]) { 1 } else { 0 }) + (if holds(@setups[1]) { 2 } else { 0 }),
+  }
+}
+
+fn Scene.ids(self) -> List<Int> { [0, 1, 2].filter(id => @is_present[id]) }
+
+fn Scene.sample(self) -> Sample {
+  Sample {
+    threads: @ids().map(id => Thread {
+      id,
+      name: "t",
+      blocked: @signals_where(setup => setup.threads[id].blocks),
+      pending: @signals_where(setup => setup.threads[id].is_pending),
+      caught: @signals_where(setup => setup.action == :handler),
+      ignored: @signals_where(setup => setup.action == :ignore),
+    }),
+    process_pending: @signals_where(setup => setup.is_pending),
+    descriptors: [Descriptor { number: 3, signals: @signals_where(setup => setup.has_descriptor) }],
+  }
+}
+
+fn section(report: Str, title: Str) -> List<Text> {
+  for part in report.split_text("\n\n") {
+    lines = part.lines().map(line => copy line)
+    if lines[0].starts_with(title) { return copy lines[1..] }
+  }
+
+  []
+}
+
+// Whether the first range of times in this line includes this sample.
+fn spans(line: Str, number: Int) -> Bool {
+  (before, some(after)) = line.cut_text("s to ") else return false
+  before.last_bytes(5) <= "0.{number}00" and "0.{number}01" <= after.first_bytes(5)
+}
+
+fn check_windows(report: Str, name: Str, number: Int, danger: Str?, open_ids: [Int]) {
+  var heading = "", named = List<Int>(), windows_here = 0
+  for line in section(report, "Dangerous windows") {
+    if line.starts_with("  SIG") { heading = line }
+    if not heading.contains(name) or not spans(heading, number) { continue }
+
+    if line == heading {
+      windows_here += 1
+      expect danger is some(words) and line.contains(words)
+    } else if line.words().list() is ["Thread", digits, ..] and spans(line, number) {
+      id = digits.to_int() else panic("it's an ID")
+      if open_ids.has(id) { named.push(id) } else { expect line.ends_with("on and off") }
+    }
+  }
+
+  expect windows_here == if danger is none { 0 } else { 1 }
+  if danger is not none { expect named.sorted() == open_ids }
+}
+
+test "all that the report says of a sample is true, and nothing is left out" (scenes: Scenes) {
+  focus = SignalSet.of([1, 2])
+  report = text(watch_of(scenes.map(scene => scene.sample()), focus), focus)
+  for number, scene in scenes {
+    for at, name in signal_names {
+      setup = scene.setups[at]
+      open_ids = scene.ids().filter(id => not setup.threads[id].blocks)
+      can_kill = not open_ids.is_empty() and setup.action == :default
+      danger: Str? = if can_kill {
+        "can kill the process"
+      } else if not open_ids.is_empty() and setup.has_descriptor {
+        "can miss its descriptor"
+      } else {
+        none
+      }
+
+      check_windows(report, name, number, danger, open_ids)
+
+      title = if report.contains("of SIGHUP, SIGINT\n") {
+        "Outcomes of"
+      } else {
+        "Outcomes of {name}"
+      }
+
+      [line] =
+        section(report, title).filter(line => spans(line, number)) else panic("it has one line")
+      expect line.contains("kills") == can_kill
+      expect line.contains("[descriptor reliable]")
+        == (setup.has_descriptor and open_ids.is_empty())
+
+      expect setup.is_pending == section(report, "Pending for the whole")
+        .any(row => spans(row, number) and row.ends_with(name))
+      for id in 0..3 {
+        expect (scene.is_present[id] and setup.threads[id].is_pending)
+          == section(report, "Pending for one")
+            .any(row => spans(row, number) and row.ends_with("{name} for thread {id} (t)"))
+      }
+    }
+  }
+}
