@@ -14,7 +14,12 @@ pub fn status(
   thread_count: Int = 1,
   tracer: Int = 0,
 ) -> List<u8> {
-  state = if thread.state == :exited { "Z (zombie)" } else { "S (sleeping)" }
+  state = match thread.state {
+    :exited => "Z (zombie)"
+    :stopped => "T (stopped)"
+    :active | :in_sigwait => "S (sleeping)"
+  }
+
   lines = [
     "Name:\t{thread.name}\nState:\t{state}\nTgid:\t100\nPid:\t{thread.id}\nTracerPid:\t{tracer}",
     "VmSize:\t1 kB\nThreads:\t{thread_count}\nvoluntary_ctxt_switches:\t0",

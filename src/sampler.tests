@@ -73,9 +73,12 @@ test "a thread that goes during a sample is left out, and the sample says so" {
   expect sample.threads == [main_thread] and sample.has_missed_threads
 }
 
-test "a known thread that a listing skips is still sampled" {
+test "a known thread that a listing skips is still sampled, even if it's stopped" {
+  thread = each(worker, Thread { ..worker, state: :stopped })
+  set_thread(thread)
   var sampler = Sampler.open(100)
   whole = sample_of(edit sampler)
+  expect whole.threads == [main_thread, thread]
 
   // A sample lists the descriptors, and then the threads.
   for _ in 0..2 {
@@ -113,6 +116,11 @@ test "a thread that can't be read isn't taken to have gone" {
 test "descriptors that can't be read are unknown" {
   Fs.denied = [each("/proc/100/task/100/fdinfo", "/proc/100/task/100/fdinfo/0")]
   expect one_sample().descriptors is none
+}
+
+test "a descriptor that's closed during a sample doesn't hide the later ones" {
+  Fs.list.answer_next(:ok(["0", "2", "3"]))
+  expect one_sample().descriptors == [Descriptor { number: 3, signals: hup }]
 }
 
 test "descriptors are read through a live thread" {

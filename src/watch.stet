@@ -45,6 +45,9 @@ pub fn attach(process_id: Int, plan: Plan, interrupts: sockets.SignalQueue) -> W
 
 // Starts a command, and watches it from that moment.
 pub fn launch(command: exec.Command, plan: Plan, interrupts: sockets.SignalQueue) -> Watch {
+  // The time that the program takes to start counts as unseen.
+  claim before start_program(_) { Clock.monotonic called }
+
   origin = Clock.monotonic()
   child = start_program(command)
   process_id = Exec.pid(child)
