@@ -192,7 +192,6 @@ pub fn History.forecasts_of(self, signal: Signal) -> List<Run<Forecast>> {
   all_runs = @forecasts.runs()
   proof groups_follow_in_turn(self, all_runs, signal)
   for at, run in all_runs {
-    invariant periods.are_unbroken(runs) and periods.all_fit(runs, @passes)
     invariant if not @followed.has(signal) { runs.is_empty() }
     invariant every i, other in all_runs {
       if other.value.0.has(signal) {
@@ -215,8 +214,9 @@ pub fn History.forecasts_of(self, signal: Signal) -> List<Run<Forecast>> {
 
     // The sample after the runs so far is in some run, which can't be an earlier or a later one.
     spec next = periods.end_of(runs)
-    prove next <= run.period.first.number < @samples.size
     prove any other in all_runs { other.value.0.has(signal) and other.period.covers(next) }
+
+    // So it's the first sample of this one.
     prove run.period.first.number == next
     periods.add_run(edit runs, shared_forecast, run.period, @passes)
   }
@@ -334,7 +334,6 @@ fn History.risks(self, signal: Signal) -> List<Run<Risk>> {
   forecasts = @forecasts_of(signal)
   for at, run in forecasts {
     invariant periods.are_unbroken(runs) and periods.end_of(runs) == periods.end_of(forecasts[..at])
-    invariant periods.all_fit(runs, @passes)
     invariant every number, sample in @samples {
       every risk: Risk {
         periods.shows(runs, risk, number)
