@@ -7,6 +7,10 @@
 - **What about a thread in `sigwait`?** Linux shows the signals that it waits for as unblocked, and
   doesn't show which those are. The tool says that it can't tell, and calls this neither safe nor
   deadly.
+- **Does rule 1 cover a thread in `sigwait`?** It always opens a window for a deadly signal that it
+  shows as unblocked, but a sample has only its worst risk. So if the signal has a descriptor, the
+  window is "can miss its descriptor", and only the timeline says that it may kill. And while another
+  thread is sure to be a danger, the window names that one and not the thread in `sigwait`.
 - **Which signals are worth a warning?** Most signals kill most programs, by design. Unless the user
   names some, windows are reported for SIGHUP and for the signals that the process seems to expect.
 
