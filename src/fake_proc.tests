@@ -2,8 +2,8 @@
 import ./sample { Thread }
 import ./signals { SignalSet }
 
-pub fn stat(state: Str = "S", ticks: Int = 0, flags: Int = 0) -> List<u8> {
-  "100 (gateway) {state} 1 1 1 0 -1 {flags} 0 0 0 0 0 0 0 0 20 0 1 0 {ticks} 0 0\n".into_bytes()
+pub fn stat(state: Str = "S", ticks: Int = 0, flags: Int = 0, cpu_ticks: Int = 0) -> List<u8> {
+  "100 (gateway) {state} 1 1 1 0 -1 {flags} 0 0 0 0 {cpu_ticks} 0 0 0 20 0 1 0 {ticks} 0 0\n".into_bytes()
 }
 
 fn hex(set: SignalSet) -> Text { set.bits.hex(16) }
@@ -13,16 +13,18 @@ pub fn status(
   process_pending: SignalSet = SignalSet {},
   thread_count: Int = 1,
   tracer: Int = 0,
+  is_running: Bool = false,
+  sleeps: Int = 0,
 ) -> List<u8> {
   state = match thread.state {
     :exited => "Z (zombie)"
     :stopped => "T (stopped)"
-    :active | :in_sigwait => "S (sleeping)"
+    :active | :in_sigwait => if is_running { "R (running)" } else { "S (sleeping)" }
   }
 
   lines = [
     "Name:\t{thread.name}\nState:\t{state}\nTgid:\t100\nPid:\t{thread.id}\nTracerPid:\t{tracer}",
-    "VmSize:\t1 kB\nThreads:\t{thread_count}\nvoluntary_ctxt_switches:\t0",
+    "VmSize:\t1 kB\nThreads:\t{thread_count}\nvoluntary_ctxt_switches:\t{sleeps}",
     "SigPnd:\t{hex(thread.pending)}\nShdPnd:\t{hex(process_pending)}\nSigBlk:\t{hex(thread.blocked)}",
     "SigIgn:\t{hex(thread.ignored)}\nSigCgt:\t{hex(thread.caught)}\n",
   ]

@@ -170,3 +170,25 @@ test "a sleep in sigwait doesn't excuse a mask that was read before it" {
   )
   expect not sampler.is_in_sigwait(earlier)
 }
+
+// What /proc shows of the worker. `place` is where it's asleep, or none if it's awake.
+data Showing { blocked: SignalSet, place: Text? = none, sleeps: Int = 0, cpu_ticks: Int = 0 }
+
+fn is_seen_in_sigwait(edit sampler: Sampler, now: Showing) -> Bool {
+  folder = "/proc/100/task/101"
+  Fs.files["{folder}/stat"] = fake_proc.stat(cpu_ticks: now.cpu_ticks)
+  Fs.files["{folder}/wchan"] = (now.place else "0").bytes
+  Fs.files["{folder}/status"] = fake_proc.status(
+    Thread { ..worker, blocked: now.blocked },
+    is_running: now.place is none,
+    sleeps: now.sleeps,
+  )
+  sample_of(edit sampler).threads[1].state == :in_sigwait
+}
+
+test "a thread that leaves sigwait and works with the same mask is no longer excused" {
+  var sampler = Sampler.open(100)
+  expect is_seen_in_sigwait(edit sampler, Showing { blocked: usr1, place: "do_sigtimedwait" })
+  expect is_seen_in_sigwait(edit sampler, Showing { blocked: usr1 })
+  expect not is_seen_in_sigwait(edit sampler, Showing { blocked: usr1, cpu_ticks: 2 })
+}
