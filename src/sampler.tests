@@ -192,3 +192,58 @@ test "a thread that leaves sigwait and works with the same mask is no longer exc
   expect is_seen_in_sigwait(edit sampler, Showing { blocked: usr1 })
   expect not is_seen_in_sigwait(edit sampler, Showing { blocked: usr1, cpu_ticks: 2 })
 }
+
+// What a thread really does. Each gives it the same mask, apart from `works_safely`.
+type Activity =
+  | waits
+  // It's on its way into sigwait or out of it, and is kept off the processor for two samples.
+  | lingers
+  | sleeps_elsewhere
+  | works_exposed
+  | works_safely
+
+test "a thread is in sigwait until its sleep or its work shows that it isn't" (
+  life: List<Activity>,
+) {
+  var sampler = Sampler.open(100), sleeps = 0, cpu_ticks = 0
+  var is_known_waiter = false, previous: Activity? = none
+  for activity in life {
+    match activity {
+      :waits | :sleeps_elsewhere => {
+        sleeps += 1
+        is_known_waiter = activity == :waits
+        place = if is_known_waiter { "do_sigtimedwait" } else { "do_poll" }
+        expect is_known_waiter
+          == is_seen_in_sigwait(edit sampler, Showing { blocked: usr1, place, sleeps, cpu_ticks })
+      }
+
+      :lingers => {
+        // It has worked and slept since the last sample, unless that one found it at work.
+        if previous != :works_safely { sleeps += 1 }
+        cpu_ticks += 5
+        for _ in 0..2 {
+          expect is_known_waiter
+            == is_seen_in_sigwait(edit sampler, Showing { blocked: usr1, sleeps, cpu_ticks })
+        }
+      }
+
+      :works_exposed => {
+        // One sample can't tell this from lingering, but the next can.
+        _ = is_seen_in_sigwait(edit sampler, Showing { blocked: usr1, sleeps, cpu_ticks })
+        for _ in 0..2 {
+          cpu_ticks += 5
+          expect not is_seen_in_sigwait(edit sampler, Showing { blocked: usr1, sleeps, cpu_ticks })
+        }
+
+        is_known_waiter = false
+      }
+
+      :works_safely => {
+        cpu_ticks += 5
+        expect not is_seen_in_sigwait(edit sampler, Showing { blocked: hup, sleeps, cpu_ticks })
+      }
+    }
+
+    previous = activity
+  }
+}

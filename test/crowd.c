@@ -2,6 +2,7 @@
 //
 //     crowd churn    keeps starting brief threads and opening descriptors, and all block SIGHUP
 //     crowd sigwait  has a thread that keeps going in and out of sigtimedwait for SIGHUP
+//     crowd lapse    has a thread that waits for SIGHUP once, and then works with it unblocked
 //     crowd COUNT    has that many idle threads, of which just one leaves SIGHUP unblocked
 #define _GNU_SOURCE
 #include <pthread.h>
@@ -35,6 +36,12 @@ static void *wait_briefly(void *unused) {
   }
 }
 
+static void *wait_once(void *unused) {
+  sigtimedwait(&reload, NULL, &(struct timespec){2, 0});
+  pthread_sigmask(SIG_UNBLOCK, &reload, NULL);
+  for (;;) {}
+}
+
 static void *idle(void *is_careless) {
   if (is_careless) {
     pthread_setname_np(pthread_self(), "careless");
@@ -56,6 +63,7 @@ int main(int count, char **arguments) {
   int threads = atoi(arguments[1]);
   if (!strcmp(arguments[1], "churn")) job = churn, threads = 2;
   if (!strcmp(arguments[1], "sigwait")) job = wait_briefly, threads = 1;
+  if (!strcmp(arguments[1], "lapse")) job = wait_once, threads = 1;
   for (int i = 0; i < threads; i++) {
     pthread_t thread;
     if (pthread_create(&thread, &small, job, i == threads / 2 ? &reload : NULL)) return 1;

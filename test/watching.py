@@ -81,6 +81,13 @@ def a_busy_sigwait_raises_no_false_alarm():
     assert "is taken by sigwait" in report and "can kill" not in report, report[:2000]
 
 
+def a_thread_that_has_left_sigwait_is_blamed():
+    with running(compile_c("test/crowd.c"), "lapse") as pid:
+        settle(pid)
+        _, report = sigwho("--for", "4s", "-s", "HUP", "attach", pid)
+    assert "is taken by sigwait" in report and "can kill" in report, report
+
+
 def one_bad_thread_is_found_in_a_crowd():
     with running(compile_c("test/crowd.c"), "2000") as pid:
         settle(pid)
@@ -118,6 +125,7 @@ pending_signals_are_kept_apart()
 a_stopped_process_is_left_stopped()
 passing_threads_raise_no_false_alarm()
 a_busy_sigwait_raises_no_false_alarm()
+a_thread_that_has_left_sigwait_is_blamed()
 one_bad_thread_is_found_in_a_crowd()
 the_time_before_the_watch_is_stated()
 no_signal_is_sent()
