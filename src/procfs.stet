@@ -19,11 +19,12 @@ pub data Status {
   sleeps: Int,  // how many times it has gone to sleep
 }
 
-// A process's `stat` file.
+// A process's or a thread's `stat` file.
 pub data Stat {
   name: Text,
   // How long after boot it started. This tells it from a later process with the same ID.
   started: Duration,
+  cpu_time: Duration,
   is_kernel_thread: Bool,
   has_ended: Bool,
 }
@@ -115,6 +116,7 @@ pub fn parse_stat(file: [u8]) -> Stat {
   Stat {
     name: name.utf8_lossy(),
     started: clock_tick * stat_number(words, 22),
+    cpu_time: clock_tick * stat_number(words, 14) + clock_tick * stat_number(words, 15),
     is_kernel_thread: (flags & kernel_thread_flag) != 0,
     has_ended: words[0] == "Z".bytes and thread_count == 1,
   }

@@ -73,11 +73,17 @@ expect parse_descriptor("pos:\t0\nflags:\t02\nino:\t9\nsigmask:\t000000000000400
 
 expect parse_descriptor("pos:\t0\nflags:\t02\nino:\t9\n") is none
 
-const stat = "7 (a) Z (b) S 1 7 7 0 -1 4194560 90 0 0 0 0 0 0 0 20 0 1 0 1234 3133440 400\n"
+const stat = "7 (a) Z (b) S 1 7 7 0 -1 4194560 90 0 0 0 3 4 50 60 20 0 1 0 1234 3133440 400\n"
 
 test "stat is read from the end of the name" {
-  expect parse_stat(stat)
-    == Stat { name: "a) Z (b", started: 12.34s, is_kernel_thread: false, has_ended: false }
+  expect parse_stat(stat) == Stat {
+    name: "a) Z (b",
+    started: 12.34s,
+    cpu_time: 70ms,
+    is_kernel_thread: false,
+    has_ended: false,
+  }
+
   expect parse_stat(stat.replace("4194560", "2129984")).is_kernel_thread
 }
 

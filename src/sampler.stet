@@ -1,7 +1,7 @@
 // Takes samples of one process from /proc. Threads and descriptors may go at any point in a sample.
 import io
 import ./procfs { Stat, Status }
-import ./sample { Descriptor, Sample, Thread }
+import ./sample { Descriptor, Sample }
 import ./signals { Signal, SignalSet }
 
 pub table Refusal | message: LogLine {
@@ -20,12 +20,19 @@ pub type Reading =
   | unsettled
   | ended
 
+// A thread that has been seen asleep in sigwait, with this mask. It has that mask on its way in and
+// out too, when it isn't asleep. `awake` is from the first of the latest samples to find it so.
+data Waiter { mask: SignalSet, awake: Progress? = none }
+data Progress { sleeps: Int, cpu_time: Duration }
+
+// Going in or out of sigwait takes microseconds, but Linux may round those up to a tick of 10ms.
+const sure_work = 20ms
+
 pub type Sampler {
   pub readonly process_id: Int,
   pub readonly name: Text,
-  pub readonly started: Duration,  // after boot
-  // The threads of the last sample, each with the mask that it had when last seen in sigwait.
-  known: Map<Int, SignalSet?> = Map(),
+  pub readonly started: Duration,    // after boot
+  known: Map<Int, Waiter?> = Map(),  // the threads of the last sample
 }
 
 pub fn Sampler.open(process_id: Int) -> Sampler {
@@ -53,18 +60,25 @@ fn Sampler.read_sample(edit self) -> Sample? {
   witness = try @find_live_thread()
   descriptors = read_descriptors(@process_id, witness)
 
-  var statuses = List<Status>()
+  var statuses = List<Status>(), known = Map<Int, Waiter?>()
   for id in @thread_ids() {
     var status = read_status(@process_id, id) else continue
     if status.thread.state == :exited and id != @process_id { continue }
-    if @is_in_sigwait(status) { status.thread.state = :in_sigwait }
+
+    var waiter = @last_waiter(id)
+    if status.thread.state == :active {
+      waiter = @waiter_now(status, waiter)
+      if waiter?.mask == status.thread.blocked { status.thread.state = :in_sigwait }
+    }
+
+    known[id] = waiter
     statuses.push(status)
   }
 
   sample = combine(statuses, descriptors)
   threads = sample.threads
   if not threads.any(thread => thread.id == witness and thread.state != :exited) { return none }
-  @known = Map.of(threads, thread => (thread.id, @sigwait_mask(thread)))
+  @known = known
   sample
 }
 
@@ -119,29 +133,39 @@ fn Sampler.thread_ids(self) -> List<Int> {
   ids
 }
 
-fn Sampler.is_in_sigwait(self, status: Status) -> Bool {
-  thread = status.thread
-  if thread.state != :active { return false }
+fn Sampler.last_waiter(self, id: Int) -> Waiter? { try @known.get(id) }
 
-  // A thread that's waking from sigwait, or entering it, has its mask but isn't asleep.
-  by_mask = @last_sigwait_mask(thread.id) == thread.blocked
-  if status.is_running { return by_mask }
-  place = sleeping_place(@process_id, thread.id) else return by_mask
+// Returns none for a thread that hasn't been seen in sigwait, or has since been seen elsewhere with
+// the same mask.
+fn Sampler.waiter_now(self, status: Status, before: Waiter?) -> Waiter? {
+  if status.is_running { return @awake_waiter(status, try before) }
 
-  // The place is read after the mask, so it only overrules the mask if it's from the same sleep.
+  mask = status.thread.blocked
+  place = sleeping_place(@process_id, status.thread.id) else return before
   by_place = place.contains("sigtimedwait")
-  if by_place != by_mask and @is_in_same_sleep(status) { by_place } else { by_mask }
+  if by_place == (before?.mask == mask) or not @is_unchanged(status) { return before }
+  if by_place { Waiter { mask } } else { none }
 }
 
-fn Sampler.is_in_same_sleep(self, before: Status) -> Bool {
+// A thread that does real work with sigwait's mask, and doesn't sleep, has that mask as its own.
+fn Sampler.awake_waiter(self, status: Status, before: Waiter) -> Waiter? {
+  if status.thread.blocked != before.mask { return Waiter { mask: before.mask } }
+
+  cpu_time = read_cpu_time(@process_id, status.thread.id) else return before
+  if before.awake is some(awake) and awake.sleeps == status.sleeps {
+    is_at_work = cpu_time - awake.cpu_time >= sure_work and @is_unchanged(status)
+    return if is_at_work { none } else { before }
+  }
+
+  Waiter { ..before, awake: Progress { sleeps: status.sleeps, cpu_time } }
+}
+
+// What's read after a mask only goes with it if the thread is still in the same sleep, or awake.
+fn Sampler.is_unchanged(self, before: Status) -> Bool {
   now = read_status(@process_id, before.thread.id) else return false
-  not now.is_running and now.sleeps == before.sleeps and now.thread.blocked == before.thread.blocked
-}
-
-fn Sampler.last_sigwait_mask(self, id: Int) -> SignalSet? { try @known.get(id) }
-
-fn Sampler.sigwait_mask(self, thread: Thread) -> SignalSet? {
-  if thread.state == :in_sigwait { thread.blocked } else { @last_sigwait_mask(thread.id) }
+  now.is_running == before.is_running
+    and now.sleeps == before.sleeps
+    and now.thread.blocked == before.thread.blocked
 }
 
 // The kernel function that the thread is asleep in. Returns none if it's awake, or if the kernel
@@ -176,6 +200,10 @@ fn read_status(process_id: Int, id: Int) -> Status? {
 
 fn read_stat(process_id: Int) -> Stat? {
   procfs.parse_stat(try read_unless_gone("/proc/{process_id}/stat"))
+}
+
+fn read_cpu_time(process_id: Int, id: Int) -> Duration? {
+  procfs.parse_stat(try read_unless_gone("/proc/{process_id}/task/{id}/stat")).cpu_time
 }
 
 fn read_unless_gone(path: Path) -> List<u8>? {

@@ -1,5 +1,6 @@
 import system { FakeDisk }
 import ./fake_proc
+import ./sample { Thread }
 
 const hup = SignalSet.of([1])
 const usr1 = SignalSet.of([10])
@@ -161,14 +162,14 @@ test "a sleep in sigwait doesn't excuse a mask that was read before it" {
   sampler = Sampler.open(100)
   Fs.files["/proc/100/task/101/wchan"] = "do_sigtimedwait".bytes
   now = procfs.parse_status(fake_proc.status(worker))
-  expect sampler.is_in_sigwait(now)
+  expect sampler.waiter_now(now, none) == Waiter { mask: worker.blocked }
 
   earlier = each(
     Status { ..now, sleeps: now.sleeps - 1 },
     Status { ..now, is_running: true },
     Status { ..now, thread: Thread { ..worker, blocked: hup } },
   )
-  expect not sampler.is_in_sigwait(earlier)
+  expect sampler.waiter_now(earlier, none) is none
 }
 
 // What /proc shows of the worker. `place` is where it's asleep, or none if it's awake.
@@ -191,6 +192,18 @@ test "a thread that leaves sigwait and works with the same mask is no longer exc
   expect is_seen_in_sigwait(edit sampler, Showing { blocked: usr1, place: "do_sigtimedwait" })
   expect is_seen_in_sigwait(edit sampler, Showing { blocked: usr1 })
   expect not is_seen_in_sigwait(edit sampler, Showing { blocked: usr1, cpu_ticks: 2 })
+}
+
+test "work that was done after a mask was read doesn't count against that mask" {
+  var sampler = Sampler.open(100)
+  expect is_seen_in_sigwait(edit sampler, Showing { blocked: usr1, place: "do_sigtimedwait" })
+  expect is_seen_in_sigwait(edit sampler, Showing { blocked: usr1 })
+  waking = read_status(100, 101) else panic("it's there")
+
+  Fs.files["/proc/100/task/101/stat"] = fake_proc.stat(cpu_ticks: 5)
+  expect sampler.waiter_now(waking, sampler.last_waiter(101)) is none
+  set_thread(Thread { ..worker, blocked: hup })
+  expect sampler.waiter_now(waking, sampler.last_waiter(101)) is not none
 }
 
 // What a thread really does. Each gives it the same mask, apart from `works_safely`.
