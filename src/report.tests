@@ -109,6 +109,14 @@ test "each risk has its own words" {
   expect text(watch_of([]), hup).contains("No sample could be taken")
 }
 
+test "a thread in sigwait is named as one that may kill, whatever else is wrong" {
+  waiter = Thread { ..library, state: :in_sigwait }
+  seen = each(Sample { threads: [waiter], descriptors: reader }, Sample { threads: [open, waiter] })
+  report = text(watch_of([seen]), hup)
+  expect report.contains("SIGHUP may kill the process (can't tell)")
+  expect report.contains("Thread 101 (modbus) is in sigwait")
+}
+
 test "signals with the same story are told together" {
   report = text(watch_of([Sample { threads: [open] }], SignalSet.full()), SignalSet.of([1, 15, 20]))
   expect report.contains("  SIGHUP, SIGTERM can kill the process")
