@@ -288,16 +288,15 @@ pub fn History.windows(self, signal: Signal) -> List<Window> {
     }
   }
 
-  // Whatever the other threads do, one that could let the signal kill or stop the process opens a
-  // window. Unless it's in sigwait, that window says so and names it.
+  // Whatever the other threads do, one that could let the signal kill or stop the process is named
+  // in a window that says so.
   claim every number, sample in @samples {
     every thread in sample.threads {
       if @followed.has(signal) and forecast.endangers(thread, signal) {
         any window in result {
           window.period.covers(number)
-            and (thread.state == :in_sigwait
-              or (window.risk == :harm
-                and any seen in window.culprits { seen.includes(thread, number) }))
+            and (window.risk == :harm or (window.risk == :unclear and thread.state == :in_sigwait))
+            and any seen in window.culprits { seen.includes(thread, number) }
         }
       }
     }

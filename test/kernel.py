@@ -3,6 +3,7 @@
 the signal for real, and compares what happens."""
 import itertools
 import os
+import re
 import signal
 import subprocess
 import sys
@@ -50,6 +51,8 @@ def check(subject, number, action, main, worker, descriptor):
     assert (code != 0) if is_harmed or is_missed else (code == 0 or worker == "sigwait"), context
     if "can kill" in report or "can stop" in report:
         assert is_harmed, context
+    if is_harmed:
+        assert re.search(r"(can|may) (kill|stop) the process", report), context
 
 
 program = compile_c("test/subject.c")
