@@ -7,10 +7,6 @@
 - **What about a thread in `sigwait`?** Linux shows the signals that it waits for as unblocked, and
   doesn't show which those are. The tool says that it can't tell, and calls this neither safe nor
   deadly.
-- **Does rule 1 cover a thread in `sigwait`?** It always opens a window for a deadly signal that it
-  shows as unblocked, but a sample has only its worst risk. So if the signal has a descriptor, the
-  window is "can miss its descriptor", and only the timeline says that it may kill. And while another
-  thread is sure to be a danger, the window names that one and not the thread in `sigwait`.
 - **Which signals are worth a warning?** Most signals kill most programs, by design. Unless the user
   names some, windows are reported for SIGHUP and for the signals that the process seems to expect.
 
@@ -26,7 +22,8 @@
 ## Other rules
 - A window is dangerous if the signal can kill or stop the process, or if a thread can take it from
   its descriptor. A signal that only waits or is ignored opens none.
-- When one kind of danger turns into another, one window closes and the next opens.
+- When one kind of danger turns into another, one window closes and the next opens. "Can kill" and
+  "can stop" take in "can miss its descriptor". A "can't tell" window runs beside any of them.
 - Faults such as SIGSEGV, SIGKILL, SIGSTOP and the C library's signals 32 and 33 only get windows if
   they're named with `-s`. Pending signals and descriptors are listed whatever `-s` says.
 - Outcomes are those of a signal that's sent to the whole process, as by `kill`.

@@ -30,7 +30,7 @@ pub fn default_focus(watch: Watch) -> SignalSet {
 // Some sample gave one of these signals this risk.
 pub spec fn had_risk(history: History, focus: SignalSet, risk: Risk) -> Bool {
   any signal: Signal {
-    focus.has(signal) and any sample in history.samples { forecast.risk_in(sample, signal) == risk }
+    focus.has(signal) and any sample in history.samples { forecast.has_risk(sample, signal, risk) }
   }
 }
 
@@ -69,31 +69,27 @@ pub fn verdict(watch: Watch, focus: SignalSet) -> Verdict {
 
   if watch.ending is :failed(_) { return :failed }
 
-  risks = risks_seen(watch.history, focus)
-  if risks.has(:harm) or risks.has(:bypass) { return :dangerous }
+  history = watch.history
+  if was_seen(:harm, history, focus) or was_seen(:bypass, history, focus) { return :dangerous }
 
-  coverage = watch.history.coverage
+  coverage = history.coverage
   is_blind = coverage.samples == 0 or coverage.missing_descriptors > 0
-  if is_blind or risks.has(:unclear) { :unclear } else { :nothing_seen }
+  if is_blind or was_seen(:unclear, history, focus) { :unclear } else { :nothing_seen }
 }
 
-fn risks_seen(history: History, focus: SignalSet) -> List<Risk> {
+fn was_seen(risk: Risk, history: History, focus: SignalSet) -> Bool {
   proved require every signal: Signal {
     if focus.has(signal) { history.followed.has(signal) }
   }
 
-  claim every risk: Risk {
-    if risk != :safe { result.has(risk) == had_risk(history, focus, risk) }
-  }
+  claim result == had_risk(history, focus, risk)
 
-  focus.list().flat_map(signal => risks_of(history, signal))
+  focus.list().any(signal => was_seen_for(risk, history, signal))
 }
 
-fn risks_of(history: History, signal: Signal) -> List<Risk> {
-  claim every risk: Risk {
-    if history.followed.has(signal) {
-      result.has(risk) == any sample in history.samples { forecast.risk_in(sample, signal) == risk }
-    }
+fn was_seen_for(risk: Risk, history: History, signal: Signal) -> Bool {
+  claim if history.followed.has(signal) {
+    result == any sample in history.samples { forecast.has_risk(sample, signal, risk) }
   }
 
   runs = history.forecasts_of(signal)
@@ -102,5 +98,5 @@ fn risks_of(history: History, signal: Signal) -> List<Risk> {
     run.value.describes(history.samples[run.period.first.number], signal)
   }
 
-  runs.map(run => run.value.risk)
+  runs.any(run => run.value.risks.has(risk))
 }

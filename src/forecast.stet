@@ -17,15 +17,14 @@ pub table Outcome | phrase: Str                          | is_harmful: Bool = fa
 pub type DescriptorStatus = absent | reliable | unreliable | unknown
 
 pub type Risk =
-  | safe
-  // A thread in sigwait may be waiting for the signal, or else leaves it free to do harm.
-  | unclear
-  // A thread can take the signal, so that its descriptor never gets it.
-  | bypass
   // A thread lets the signal kill or stop the process.
   | harm
+  // A thread can take the signal, so that its descriptor never gets it. Harm takes this in.
+  | bypass
+  // A thread in sigwait may be waiting for the signal, or else leaves it free to do harm.
+  | unclear
 
-pub data Forecast { outcomes: List<Outcome>, descriptor: DescriptorStatus, risk: Risk }
+pub data Forecast { outcomes: List<Outcome>, descriptor: DescriptorStatus, risks: List<Risk> }
 
 // What happens if the signal is delivered to this thread.
 fn delivery(thread: Thread, signal: Signal) -> Outcome {
@@ -58,7 +57,6 @@ pub fn is_to_blame(thread: Thread, signal: Signal, risk: Risk) -> Bool {
     :harm => delivery(thread, signal).is_harmful and thread.state != :in_sigwait
     :unclear => delivery(thread, signal).is_harmful and thread.state == :in_sigwait
     :bypass => true
-    :safe => false
   }
 }
 
@@ -68,14 +66,12 @@ fn descriptor_status(sample: Sample, signal: Signal) -> DescriptorStatus {
   if sample.threads.all(thread => thread.blocked.has(signal)) { :reliable } else { :unreliable }
 }
 
-fn risk_of(sample: Sample, signal: Signal) -> Risk {
+fn is_present(risk: Risk, sample: Sample, signal: Signal) -> Bool {
   threads = sample.threads
-  if threads.any(thread => is_to_blame(thread, signal, :harm)) { return :harm }
-  if sample.has_descriptor(signal) and threads.any(thread => is_to_blame(thread, signal, :bypass)) {
-    return :bypass
-  }
-
-  if threads.any(thread => is_to_blame(thread, signal, :unclear)) { :unclear } else { :safe }
+  threads.any(thread => is_to_blame(thread, signal, risk))
+    and (risk != :bypass
+      or (sample.has_descriptor(signal)
+        and not threads.any(thread => is_to_blame(thread, signal, :harm))))
 }
 
 // A stopped thread takes nothing but SIGKILL until it's continued.
@@ -129,7 +125,6 @@ pub spec fn is_culprit(thread: Thread, signal: Signal, risk: Risk) -> Bool {
     :harm => endangers(thread, signal) and thread.state != :in_sigwait
     :unclear => endangers(thread, signal) and thread.state == :in_sigwait
     :bypass => is_open_to(thread, signal)
-    :safe => false
   }
 }
 
@@ -142,15 +137,15 @@ pub spec fn is_reliable(sample: Sample, signal: Signal) -> Bool {
   is_read(sample, signal) and every thread in sample.threads { thread.blocked.has(signal) }
 }
 
-// The worst risk that a thread gives the signal.
-pub spec fn risk_in(sample: Sample, signal: Signal) -> Risk {
-  threads = sample.threads
-  if any thread in threads { is_culprit(thread, signal, :harm) } { return :harm }
-  if is_read(sample, signal) and any thread in threads { is_open_to(thread, signal) } {
-    return :bypass
-  }
+pub spec fn has_culprit(sample: Sample, signal: Signal, risk: Risk) -> Bool {
+  any thread in sample.threads { is_culprit(thread, signal, risk) }
+}
 
-  if any thread in threads { endangers(thread, signal) } { :unclear } else { :safe }
+pub spec fn has_risk(sample: Sample, signal: Signal, risk: Risk) -> Bool {
+  has_culprit(sample, signal, risk)
+    and (if risk == :bypass {
+      is_read(sample, signal) and not has_culprit(sample, signal, :harm)
+    })
 }
 
 // The signal is said to kill or stop just when that's its default action and a thread is exposed.
@@ -163,7 +158,7 @@ pub spec fn states_harm(outcomes: [Outcome], sample: Sample, signal: Signal) -> 
 }
 
 pub spec fn Forecast.describes(self, sample: Sample, signal: Signal) -> Bool {
-  @risk == risk_in(sample, signal)
+  (every risk: Risk { @risks.has(risk) == has_risk(sample, signal, risk) })
     and states_harm(@outcomes, sample, signal)
     and (@descriptor == :reliable) == is_reliable(sample, signal)
     and (@descriptor == :unknown) == (sample.descriptors is none)
@@ -176,35 +171,35 @@ pub fn of(sample: Sample, signal: Signal) -> Forecast {
   // handled or ignored.
   claim every thread in sample.threads {
     if is_read(sample, signal) and thread.state != :exited and not thread.blocked.has(signal) {
-      result.risk == :harm or (result.risk == :bypass and is_to_blame(thread, signal, :bypass))
+      result.risks.has(:harm)
+        or (result.risks.has(:bypass) and is_to_blame(thread, signal, :bypass))
     }
   }
 
   // Nothing else can become of a signal whose descriptor is reliable.
   claim if result.descriptor == :reliable {
-    result.risk == :safe
+    result.risks.is_empty()
       and every outcome: Outcome { result.outcomes.has(outcome) == (outcome == :read) }
   }
 
   // One exposed thread is enough for a warning, whatever the others do, and it gets the blame.
   claim every thread in sample.threads {
     if is_exposed(thread, signal) and signals.default_action(signal) != :discard {
-      result.risk != :safe
+      risk: Risk = if thread.state == :in_sigwait { :unclear } else { :harm }
+      result.risks.has(risk)
+        and is_to_blame(thread, signal, risk)
         and (if signals.default_action(signal) == :terminate { result.outcomes.has(:kills) })
         and (if signals.default_action(signal) == :dump_core { result.outcomes.has(:dumps_core) })
-        and (if thread.state != :in_sigwait {
-          result.risk == :harm and is_to_blame(thread, signal, :harm)
-        })
     }
   }
 
   // No signal that could do harm is called safe, and no warning comes without a thread to name.
   claim every outcome in result.outcomes {
-    if outcome.is_harmful { result.risk != :safe }
+    if outcome.is_harmful { result.risks.has(:harm) or result.risks.has(:unclear) }
   }
 
-  claim if result.risk != :safe {
-    any thread in sample.threads { is_to_blame(thread, signal, result.risk) }
+  claim every risk in result.risks {
+    any thread in sample.threads { is_to_blame(thread, signal, risk) }
   }
 
   // Something always becomes of a signal.
@@ -213,6 +208,6 @@ pub fn of(sample: Sample, signal: Signal) -> Forecast {
   Forecast {
     outcomes: Outcome.all.filter(outcome => is_possible(outcome, sample, signal)),
     descriptor: descriptor_status(sample, signal),
-    risk: risk_of(sample, signal),
+    risks: Risk.all.filter(risk => is_present(risk, sample, signal)),
   }
 }

@@ -251,7 +251,7 @@ pub fn History.timeline(self, signal: Signal) -> List<Span> {
 
   runs = @forecasts_of(signal)
   proof periods.leave_none_out(runs)
-  takers = @sightings(runs, (thread, _) => forecast.can_take(thread, signal))
+  takers = @sightings(runs, thread => forecast.can_take(thread, signal))
   List.filled_by(runs.size, at => Span {
     forecast: runs[at].value,
     period: runs[at].period,
@@ -259,34 +259,35 @@ pub fn History.timeline(self, signal: Signal) -> List<Span> {
   })
 }
 
-pub fn History.windows(self, signal: Signal) -> List<Window> {
-  // Each sample that has a risk is in a window, and each sample in a window has that window's risk.
-  claim every number, sample in @samples {
-    if @followed.has(signal) and forecast.risk_in(sample, signal) != :safe {
-      any window in result { window.period.covers(number) }
-    }
-  }
-
-  claim every window in result {
-    window.risk != :safe and window.period.fits(@passes) and every number, sample in @samples {
-      if window.period.covers(number) { window.risk == forecast.risk_in(sample, signal) }
-    }
-  }
-
-  // A window names all of the threads that gave it that risk, and no others.
-  claim every window in result {
-    @lists_all(
+// Each of its samples has its risk. It names all of the threads that gave it that risk, and no
+// others.
+pub spec fn History.is_true(self, window: Window, signal: Signal) -> Bool {
+  window.period.fits(@passes)
+    and (every number, sample in @samples {
+      if window.period.covers(number) { forecast.has_risk(sample, signal, window.risk) }
+    })
+    and @lists_all(
       window.culprits,
       window.period,
       thread => forecast.is_culprit(thread, signal, window.risk),
     )
-  }
-
-  claim every window in result {
-    every seen in window.culprits {
+    and every seen in window.culprits {
       @bears_out(seen, window.period, thread => forecast.is_culprit(thread, signal, window.risk))
     }
+}
+
+// The windows are in the order that they opened. One of `unclear` can overlap one of another risk.
+pub fn History.windows(self, signal: Signal) -> List<Window> {
+  // Each risk that a sample has is in a window.
+  claim every number, sample in @samples {
+    every risk: Risk {
+      if @followed.has(signal) and forecast.has_risk(sample, signal, risk) {
+        any window in result { window.risk == risk and window.period.covers(number) }
+      }
+    }
   }
+
+  claim every window in result { @is_true(window, signal) }
 
   // Whatever the other threads do, one that could let the signal kill or stop the process is named
   // in a window that says so.
@@ -309,40 +310,45 @@ pub fn History.windows(self, signal: Signal) -> List<Window> {
     }
   }
 
-  runs = @risks(signal)
-  culprits = @sightings(runs, (thread, risk) => forecast.is_to_blame(thread, signal, risk))
-  List.filled_by(runs.size, at => Window {
-    risk: runs[at].value,
-    period: runs[at].period,
-    culprits: culprits[at],
-  })
+  windows = Risk.all.flat_map(risk => @windows_of(signal, risk))
+  windows.sorted_by(window => window.period.first.number)
 }
 
-// A window stays open while the risk lasts, even if the outcomes change.
-fn History.risks(self, signal: Signal) -> List<Run<Risk>> {
-  claim periods.are_in_order(result) and periods.all_fit(result, @passes)
-  claim every run in result { run.value != :safe }
+fn History.windows_of(self, signal: Signal, risk: Risk) -> List<Window> {
   claim every number, sample in @samples {
-    every risk: Risk {
-      periods.shows(result, risk, number)
-        == (@followed.has(signal) and risk != :safe and risk == forecast.risk_in(sample, signal))
+    if @followed.has(signal) and forecast.has_risk(sample, signal, risk) {
+      any window in result { window.period.covers(number) }
     }
   }
 
-  var runs = List<Run<Risk>>()
+  claim every window in result { window.risk == risk and @is_true(window, signal) }
+
+  runs = @runs_at_risk(signal, risk)
+  culprits = @sightings(runs, thread => forecast.is_to_blame(thread, signal, risk))
+  List.filled_by(runs.size, at => Window { risk, period: runs[at].period, culprits: culprits[at] })
+}
+
+// A window stays open while the risk lasts, even if the outcomes change.
+fn History.runs_at_risk(self, signal: Signal, risk: Risk) -> List<Run<Bool>> {
+  claim periods.are_in_order(result) and periods.all_fit(result, @passes)
+  claim every run in result { run.value }
+  claim every number, sample in @samples {
+    periods.shows(result, true, number)
+      == (@followed.has(signal) and forecast.has_risk(sample, signal, risk))
+  }
+
+  var runs = List<Run<Bool>>()
   forecasts = @forecasts_of(signal)
   for at, run in forecasts {
     invariant periods.are_unbroken(runs) and periods.end_of(runs) == periods.end_of(forecasts[..at])
     invariant every number, sample in @samples {
-      every risk: Risk {
-        periods.shows(runs, risk, number)
-          == (number < periods.end_of(runs) and risk == forecast.risk_in(sample, signal))
-      }
+      periods.shows(runs, true, number)
+        == (number < periods.end_of(runs) and forecast.has_risk(sample, signal, risk))
     }
 
-    periods.add_run(edit runs, run.value.risk, run.period, @passes)
+    periods.add_run(edit runs, run.value.risks.has(risk), run.period, @passes)
   }
 
-  runs.retain(run => run.value != :safe)
+  runs.retain(run => run.value)
   runs
 }

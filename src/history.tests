@@ -39,6 +39,15 @@ test "following other signals doesn't change a signal's forecasts" (
   expect together.forecasts_of(signal) == alone.forecasts_of(signal)
 }
 
+test "a window for a thread in sigwait isn't cut by another, and windows are in order" {
+  waiter = Thread { id: 1, name: "main", state: :in_sigwait }
+  alone = Sample { threads: [waiter] }
+  history =
+    history_of([alone, Sample { threads: [waiter, Thread { id: 2, name: "modbus" }] }, alone])
+  expect history.windows(1).map(window => (window.risk, numbers(window.culprits)))
+    == [(:unclear, [(0, 1, 2, true)]), (:harm, [(1, 2, 1, true)])]
+}
+
 // The model below works from these plain facts about SIGHUP, and keeps every sample.
 type Mask = absent | blocks | open
 data Scene { masks: [Mask; 3], has_handler: Bool, has_descriptor: Bool }
@@ -55,9 +64,9 @@ fn Scene.sample(self) -> Sample {
   Sample { threads, descriptors: [Descriptor { number: 3, signals }] }
 }
 
-fn Scene.risk(self) -> Risk {
-  if not @masks.has(:open) { return :safe }
-  if not @has_handler { :harm } else if @has_descriptor { :bypass } else { :safe }
+fn Scene.risk(self) -> Risk? {
+  if not @masks.has(:open) { return none }
+  if not @has_handler { :harm } else if @has_descriptor { :bypass } else { none }
 }
 
 // Each thread that leaves the signal open in these scenes, as (first sample, ID, last sample,
@@ -87,9 +96,7 @@ test "the windows are just the stretches of risk, and name just the open threads
   windows = history_of(scenes.map(scene => scene.sample())).windows(1)
   var count = 0
   for first, scene in scenes {
-    if scene.risk() == :safe or (first > 0 and scenes[first - 1].risk() == scene.risk()) {
-      continue
-    }
+    if scene.risk() is none or (first > 0 and scenes[first - 1].risk() == scene.risk()) { continue }
 
     var last = first
     while last + 1 < scenes.size and scenes[last + 1].risk() == scene.risk() { last += 1 }

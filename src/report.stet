@@ -67,7 +67,6 @@ fn window_text(group: SignalSet, harm: Str, window: Window) -> Text {
       "may {harm} the process (can't tell)",
       "is in sigwait, which is safe only if it waits for this signal",
     )
-    :safe => panic("a window has a risk")
   }
 
   period = window.period

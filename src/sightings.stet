@@ -46,18 +46,14 @@ pub spec fn History.bears_out(
 fn History.sightings<T>(
   self,
   runs: [Run<T>],
-  has_part: fn(Thread, T) -> Bool,
+  has_part: fn(Thread) -> Bool,
 ) -> List<List<Sighting>> {
   proved require periods.are_in_order(runs) and periods.all_fit(runs, @passes)
   claim result.size == runs.size
-  claim every at, run in runs {
-    @lists_all(result[at], run.period, thread => has_part(thread, run.value))
-  }
+  claim every at, run in runs { @lists_all(result[at], run.period, has_part) }
 
   claim every at, run in runs {
-    every seen in result[at] {
-      @bears_out(seen, run.period, thread => has_part(thread, run.value))
-    }
+    every seen in result[at] { @bears_out(seen, run.period, has_part) }
   }
 
   var found = List.filled(runs.size, Map<ThreadName, Sighting>())
@@ -69,19 +65,19 @@ fn History.sightings<T>(
     for at in from..runs.size {
       invariant @has_found(found, runs, stints[..done], has_part)
       invariant every i in 0..at {
-        if has_part(stint.value, runs[i].value) { is_noted(found[i], stint, runs[i].period) }
+        if has_part(stint.value) { is_noted(found[i], stint, runs[i].period) }
       }
 
       period = runs[at].period
       if period.first.number > stint.period.last.number { break }
-      if has_part(stint.value, runs[at].value) { note(edit found[at], stint, period) }
+      if has_part(stint.value) { note(edit found[at], stint, period) }
     }
   }
 
   prove every i, run in runs {
     every number, sample in @samples {
       every thread in sample.threads {
-        if run.period.covers(number) and has_part(thread, run.value) {
+        if run.period.covers(number) and has_part(thread) {
           found[i].get(ThreadName { id: thread.id, name: thread.name }) is some(seen)
             and seen.includes(thread, number)
         }

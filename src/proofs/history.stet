@@ -72,17 +72,17 @@ spec fn History.has_found<T>(
   found: [Map<ThreadName, Sighting>],
   runs: [Run<T>],
   stints: [Run<Thread>],
-  has_part: fn(Thread, T) -> Bool,
+  has_part: fn(Thread) -> Bool,
 ) -> Bool {
   found.size == runs.size
     and (every i, run in runs {
       every name, seen in found[i] {
-        seen.thread == name and @bears_out(seen, run.period, thread => has_part(thread, run.value))
+        seen.thread == name and @bears_out(seen, run.period, has_part)
       }
     })
     and every i, run in runs {
       every stint in stints {
-        if has_part(stint.value, run.value) { is_noted(found[i], stint, run.period) }
+        if has_part(stint.value) { is_noted(found[i], stint, run.period) }
       }
     }
 }
