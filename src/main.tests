@@ -156,6 +156,14 @@ test "what can't be told has its own exit code" with scenarios {
   })
 }
 
+test "sigwait casts no doubt on a signal that it can't wait for" with scenarios {
+  with_gateway(() => {
+    write_file("/proc/100/task/100/wchan", "do_sigtimedwait")
+    ran = run_command("--for 0s -s KILL -s STOP attach 100")
+    expect ran.exit_code == 1 and not ran.stdout.contains("sigwait")
+  })
+}
+
 test "a report that can't be saved is printed" with scenarios {
   with_gateway(() => {
     ran = run_command("--for 0s -o nowhere/report attach 100")
