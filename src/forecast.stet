@@ -202,6 +202,9 @@ pub fn of(sample: Sample, signal: Signal) -> Forecast {
     any thread in sample.threads { is_to_blame(thread, signal, risk) }
   }
 
+  // There's only doubt about a signal that sigwait might really take.
+  claim if result.risks.has(:unclear) { result.outcomes.has(:accepted) }
+
   // Something always becomes of a signal.
   claim any outcome: Outcome { result.outcomes.has(outcome) }
 
