@@ -48,14 +48,18 @@ pub fn can_take(thread: Thread, signal: Signal) -> Bool {
     and (thread.state != :exited or delivery(thread, signal) == :discarded)
 }
 
+fn may_accept(thread: Thread, signal: Signal) -> Bool {
+  thread.state == :in_sigwait and signal != sigkill and signal != sigstop
+}
+
 // Whether this thread is one that gives the signal this risk, in a sample where it has that risk.
 pub fn is_to_blame(thread: Thread, signal: Signal, risk: Risk) -> Bool {
   claim if thread.blocked.has(signal) { not result }
   claim result == is_culprit(thread, signal, risk)
 
   can_take(thread, signal) and match risk {
-    :harm => delivery(thread, signal).is_harmful and thread.state != :in_sigwait
-    :unclear => delivery(thread, signal).is_harmful and thread.state == :in_sigwait
+    :harm => delivery(thread, signal).is_harmful and not may_accept(thread, signal)
+    :unclear => delivery(thread, signal).is_harmful and may_accept(thread, signal)
     :bypass => true
   }
 }
@@ -84,9 +88,7 @@ fn is_possible(outcome: Outcome, sample: Sample, signal: Signal) -> Bool {
   match outcome {
     :kills | :dumps_core | :stops | :handled | :discarded =>
       threads.any(thread => can_take(thread, signal) and delivery(thread, signal) == outcome)
-    :accepted => signal != sigkill
-      and signal != sigstop
-      and threads.any(thread => can_take(thread, signal) and thread.state == :in_sigwait)
+    :accepted => threads.any(thread => can_take(thread, signal) and may_accept(thread, signal))
     :read => sample.has_descriptor(signal)
     :waits =>
       not sample.has_descriptor(signal) and not threads.any(thread => takes_at_once(thread, signal))
@@ -120,10 +122,15 @@ pub spec fn is_open_to(thread: Thread, signal: Signal) -> Bool {
   not thread.blocked.has(signal) and (thread.state != :exited or is_dropped)
 }
 
+// No thread can wait for SIGKILL or SIGSTOP.
+pub spec fn may_wait_for(thread: Thread, signal: Signal) -> Bool {
+  thread.state == :in_sigwait and signal is not 9 | 19
+}
+
 pub spec fn is_culprit(thread: Thread, signal: Signal, risk: Risk) -> Bool {
   match risk {
-    :harm => endangers(thread, signal) and thread.state != :in_sigwait
-    :unclear => endangers(thread, signal) and thread.state == :in_sigwait
+    :harm => endangers(thread, signal) and not may_wait_for(thread, signal)
+    :unclear => endangers(thread, signal) and may_wait_for(thread, signal)
     :bypass => is_open_to(thread, signal)
   }
 }
@@ -185,7 +192,7 @@ pub fn of(sample: Sample, signal: Signal) -> Forecast {
   // One exposed thread is enough for a warning, whatever the others do, and it gets the blame.
   claim every thread in sample.threads {
     if is_exposed(thread, signal) and signals.default_action(signal) != :discard {
-      risk: Risk = if thread.state == :in_sigwait { :unclear } else { :harm }
+      risk: Risk = if may_wait_for(thread, signal) { :unclear } else { :harm }
       result.risks.has(risk)
         and is_to_blame(thread, signal, risk)
         and (if signals.default_action(signal) == :terminate { result.outcomes.has(:kills) })
