@@ -164,6 +164,17 @@ test "sigwait casts no doubt on a signal that it can't wait for" with scenarios 
   })
 }
 
+test "a stopped process reads no descriptor until SIGCONT continues it" with scenarios {
+  with_gateway(() => {
+    set_thread(Thread { ..gateway, state: :stopped })
+    (signal, outcome) = each(
+      ("HUP", "is read from a descriptor, or waits [descriptor reliable]"),
+      ("CONT", "continues the process, and then is discarded"),
+    )
+    expect run_command("--for 0s -s {signal} attach 100").stdout.contains("s  {outcome}\n")
+  })
+}
+
 test "a report that can't be saved is printed" with scenarios {
   with_gateway(() => {
     ran = run_command("--for 0s -o nowhere/report attach 100")
