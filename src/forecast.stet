@@ -212,6 +212,11 @@ pub fn of(sample: Sample, signal: Signal) -> Forecast {
   // There's only doubt about a signal that sigwait might really take.
   claim if result.risks.has(:unclear) { result.outcomes.has(:accepted) }
 
+  // A stopped process acts on nothing but SIGKILL and SIGCONT, whatever it has set up.
+  claim if signal is not 9 | 18 and not sample.threads.is_empty() {
+    result.outcomes.has(:waits) or any thread in sample.threads { thread.state != :stopped }
+  }
+
   // Something always becomes of a signal.
   claim any outcome: Outcome { result.outcomes.has(outcome) }
 
