@@ -27,7 +27,8 @@
 - Faults such as SIGSEGV, SIGKILL, SIGSTOP and the C library's signals 32 and 33 only get windows if
   they're named with `-s`. Pending signals and descriptors are listed whatever `-s` says.
 - Outcomes are those of a signal that's sent to the whole process, as by `kill`.
-- "Waits" means that no thread will take the signal yet, as they all block it or are stopped.
+- "Waits" means that no thread will take the signal yet, as they all block it or are stopped. With a
+  descriptor, it's only said if some thread is stopped, since that may be the one that reads it.
 - PID 1 discards a signal that it has no handler for, but SIGKILL and SIGSTOP are shown as they'd act
   from outside its container. SIGTSTP, SIGTTIN and SIGTTOU are shown as stopping even an orphaned group.
 - A gap runs from the start of one sample to the end of the next. The report gives the average, the

@@ -19,6 +19,7 @@ pub fn status(
   state = match thread.state {
     :exited => "Z (zombie)"
     :stopped => "T (stopped)"
+    :held => "t (tracing stop)"
     :active | :in_sigwait => if is_running { "R (running)" } else { "S (sleeping)" }
   }
 

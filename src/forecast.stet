@@ -1,8 +1,10 @@
 // Works out what a signal could do, if it were sent to the process at the time of a sample.
 import ./sample { Sample, Thread }
-import ./signals { Signal, sigkill, sigstop }
+import ./signals { Signal, sigcont, sigkill, sigstop }
 
+// `continues` happens as well as one of the others.
 pub table Outcome | phrase: Str                          | is_harmful: Bool = false {
+  continues       | "continues the process"
   kills           | "kills the process"                  | true
   dumps_core      | "kills the process with a core dump" | true
   stops           | "stops the process"                  | true
@@ -78,9 +80,9 @@ fn is_present(risk: Risk, sample: Sample, signal: Signal) -> Bool {
         and not threads.any(thread => is_to_blame(thread, signal, :harm))))
 }
 
-// A stopped thread takes nothing but SIGKILL until it's continued.
-fn takes_at_once(thread: Thread, signal: Signal) -> Bool {
-  can_take(thread, signal) and (thread.state != :stopped or signal == sigkill)
+// Whether the thread would still be paused after this signal was sent.
+fn stays_paused(thread: Thread, signal: Signal) -> Bool {
+  signal != sigkill and (thread.state == :held or (thread.state == :stopped and signal != sigcont))
 }
 
 fn is_possible(outcome: Outcome, sample: Sample, signal: Signal) -> Bool {
@@ -90,8 +92,10 @@ fn is_possible(outcome: Outcome, sample: Sample, signal: Signal) -> Bool {
       threads.any(thread => can_take(thread, signal) and delivery(thread, signal) == outcome)
     :accepted => threads.any(thread => can_take(thread, signal) and may_accept(thread, signal))
     :read => sample.has_descriptor(signal)
-    :waits =>
-      not sample.has_descriptor(signal) and not threads.any(thread => takes_at_once(thread, signal))
+    // A paused thread may be the one that reads the descriptor.
+    :waits => threads.all(thread => not can_take(thread, signal) or stays_paused(thread, signal))
+      and (not sample.has_descriptor(signal) or threads.any(thread => stays_paused(thread, signal)))
+    :continues => signal == sigcont and threads.any(thread => thread.state == :stopped)
   }
 }
 
@@ -183,10 +187,14 @@ pub fn of(sample: Sample, signal: Signal) -> Forecast {
     }
   }
 
-  // Nothing else can become of a signal whose descriptor is reliable.
+  // Nothing else can become of a signal whose descriptor is reliable, though a paused process has
+  // to be continued before it reads it.
+  spec is_paused = any thread in sample.threads { thread.state is :stopped | :held }
   claim if result.descriptor == :reliable {
-    result.risks.is_empty()
-      and every outcome: Outcome { result.outcomes.has(outcome) == (outcome == :read) }
+    result.risks.is_empty() and every outcome: Outcome {
+      result.outcomes.has(outcome) == (outcome == :read)
+        or (is_paused and outcome is :waits | :continues)
+    }
   }
 
   // One exposed thread is enough for a warning, whatever the others do, and it gets the blame.
@@ -214,11 +222,15 @@ pub fn of(sample: Sample, signal: Signal) -> Forecast {
 
   // A stopped process acts on nothing but SIGKILL and SIGCONT, whatever it has set up.
   claim if signal is not 9 | 18 and not sample.threads.is_empty() {
-    result.outcomes.has(:waits) or any thread in sample.threads { thread.state != :stopped }
+    result.outcomes.has(:waits)
+      or any thread in sample.threads { thread.state is not :stopped | :held }
   }
 
+  claim result.outcomes.has(:continues)
+    == (signal == 18 and any thread in sample.threads { thread.state == :stopped })
+
   // Something always becomes of a signal.
-  claim any outcome: Outcome { result.outcomes.has(outcome) }
+  claim any outcome: Outcome { outcome != :continues and result.outcomes.has(outcome) }
 
   Forecast {
     outcomes: Outcome.all.filter(outcome => is_possible(outcome, sample, signal)),

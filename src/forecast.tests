@@ -62,6 +62,14 @@ test "a stopped process keeps a signal for later" {
   expect of(bare([stopped]), sigkill) == expected([:kills], [:harm])
 }
 
+test "SIGCONT continues a stopped process, even if it's blocked, but not one that a debugger holds" {
+  stopped = Thread { ..plain, state: :stopped }
+  cont = SignalSet.of([sigcont])
+  expect of(bare([Thread { ..stopped, caught: cont }]), sigcont).outcomes == [:continues, :handled]
+  expect of(bare([Thread { ..stopped, blocked: cont }]), sigcont).outcomes == [:continues, :waits]
+  expect of(bare([Thread { ..plain, state: :held }]), sigcont).outcomes == [:discarded, :waits]
+}
+
 test "a main thread that has exited can't kill, but can still lose an ignored signal" {
   exited = Thread { ..plain, state: :exited }
   expect of(with_descriptor([exited, blocking]), sighup) == expected([:read], [], :unreliable)

@@ -66,7 +66,8 @@ fn thread_state(fields: Fields) -> ThreadState {
 
   match fields.get("State").first() else fail BadField { name: "State" } {
     'Z' | 'X' => :exited
-    'T' | 't' => :stopped
+    'T' => :stopped
+    't' => :held
     else => :active
   }
 }

@@ -51,6 +51,7 @@ test "a thread that's on its way out counts as exited" {
 }
 
 expect changed("S (sleeping)", "T (stopped)").thread.state == :stopped
+expect changed("S (sleeping)", "t (tracing stop)").thread.state == :held
 expect changed("S (sleeping)", "R (running)").is_running
 expect changed("TracerPid:\t0", "TracerPid:\t77").is_traced
 expect changed("NStgid:\t2214", "NStgid:\t2214\t1").thread.is_in_init

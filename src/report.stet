@@ -1,5 +1,5 @@
 // Writes up a watch. `focus` is the signals whose windows and threads the user wants to know.
-import ./forecast { Forecast, Risk }
+import ./forecast { Forecast, Outcome }
 import ./history { History, Sighting, ThreadSignal, Window }
 import ./periods { Period, Run }
 import ./sample { Descriptor }
@@ -129,7 +129,14 @@ fn outcomes(forecast: Forecast) -> Text {
     :unknown => " [descriptors unknown]"
   }
 
-  forecast.outcomes.map(outcome => outcome.phrase).join(", or ") + note
+  first = if forecast.outcomes.has(:continues) {
+    "{Outcome.continues.phrase}, and then "
+  } else {
+    ""
+  }
+
+  rest = forecast.outcomes.filter(outcome => outcome != :continues)
+  first + rest.map(outcome => outcome.phrase).join(", or ") + note
 }
 
 fn takers(sightings: [Sighting]) -> Text {

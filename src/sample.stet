@@ -5,8 +5,10 @@ pub type ThreadState =
   | active
   // While a thread is in sigwait, its mask leaves out the signals that it's waiting for.
   | in_sigwait
-  // Paused by job control or by a debugger.
+  // Paused by job control, until a SIGCONT.
   | stopped
+  // Paused by a debugger, which alone can let it go.
+  | held
   // Only the main thread is ever seen like this, since it lingers until the others have gone.
   | exited
 

@@ -4,6 +4,7 @@ pub type Signal = Int where 1 <= it <= 64
 
 pub const sighup: Signal = 1
 pub const sigkill: Signal = 9
+pub const sigcont: Signal = 18
 pub const sigstop: Signal = 19
 
 // The C library keeps the two signals below this one for itself.
