@@ -160,6 +160,12 @@ test "what the samples couldn't see is stated" {
   expect report.contains("In 1 sample, a debugger was attached")
 }
 
+test "a window isn't said to close just because the descriptors can't be read" {
+  bypassed = Sample { threads: [Thread { ..open, caught: hup }], descriptors: reader }
+  report = text(watch_of([bypassed, Sample { ..bypassed, descriptors: none }]), hup)
+  expect report.contains("can miss its descriptor") and not report.contains("closed in")
+}
+
 test "any samples can be reported, and no thread's name can drive the terminal" (
   samples: List<Sample>,
   focus: Signal,
