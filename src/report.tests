@@ -282,3 +282,24 @@ test "all that the report says of a sample is true, and nothing is left out" (sc
     }
   }
 }
+
+// Whether a descriptor can really be missed, and whether the tool may read the descriptors.
+data Truth { is_missed: Bool, is_hidden: Bool }
+type Truths = List<Truth> where 1 <= it.size <= 8
+
+fn Truth.sample(self) -> Sample {
+  threads: List<Thread> = [Thread { ..open, caught: hup }]
+  if @is_hidden { return Sample { threads, descriptors: none } }
+  Sample { threads, descriptors: if @is_missed { reader } else { [] } }
+}
+
+test "a window is said to open or close in just the gaps where it was seen to" (truths: Truths) {
+  report = text(watch_of(truths.map(truth => truth.sample())), hup)
+  for number in 1..truths.size {
+    (before, after) = (truths[number - 1], truths[number])
+    gap = "0.{number - 1}00s to 0.{number}01s"
+    was_seen = not before.is_hidden and not after.is_hidden and before.is_missed != after.is_missed
+    expect report.contains("Opened in {gap}") == (was_seen and after.is_missed)
+    expect report.contains("closed in {gap}") == (was_seen and before.is_missed)
+  }
+}
