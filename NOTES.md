@@ -24,6 +24,8 @@
   its descriptor. A signal that only waits or is ignored opens none.
 - When one kind of danger turns into another, one window closes and the next opens. "Can kill" and
   "can stop" take in "can miss its descriptor". A "can't tell" window runs beside any of them.
+- A "can miss its descriptor" window isn't said to open or close next to a sample whose descriptors
+  couldn't be read.
 - Faults such as SIGSEGV, SIGKILL, SIGSTOP and the C library's signals 32 and 33 only get windows if
   they're named with `-s`. Pending signals and descriptors are listed whatever `-s` says.
 - Outcomes are those of a signal that's sent to the whole process, as by `kill`.

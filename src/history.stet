@@ -176,6 +176,12 @@ pub fn History.prepared_for(self) -> SignalSet {
   found
 }
 
+// The numbers of the samples that begin or end a period in which descriptors couldn't be read.
+pub fn History.unread_edges(self) -> Set<Size> {
+  unread = @forecasts.runs().filter(run => run.value.1.descriptor == :unknown)
+  Set.of(unread.map(run => run.period.first.number) + unread.map(run => run.period.last.number))
+}
+
 // Returns nothing for a signal that wasn't followed.
 pub fn History.forecasts_of(self, signal: Signal) -> List<Run<Forecast>> {
   // Each sample is in just one run, whose forecast is true of it.

@@ -43,12 +43,13 @@ fn heading(watch: Watch) -> Text {
 }
 
 fn windows(history: History, focus: SignalSet) -> Text {
+  unread = history.unread_edges()
   var out = ""
   for (group, (stops, found)) in focus.grouped(
     signal => (signals.default_action(signal) == :stop, history.windows(signal))
   ) {
     for window in found {
-      out.add(window_text(group, if stops { "stop" } else { "kill" }, window))
+      out.add(window_text(group, if stops { "stop" } else { "kill" }, window, unread))
     }
   }
 
@@ -59,7 +60,7 @@ fn windows(history: History, focus: SignalSet) -> Text {
   }
 }
 
-fn window_text(group: SignalSet, harm: Str, window: Window) -> Text {
+fn window_text(group: SignalSet, harm: Str, window: Window, unread: Set<Size>) -> Text {
   (danger, fault) = match window.risk {
     :harm => ("can {harm} the process", "leaves it unblocked, with no handler")
     :bypass => ("can miss its descriptor", "leaves it unblocked")
@@ -71,7 +72,7 @@ fn window_text(group: SignalSet, harm: Str, window: Window) -> Text {
 
   period = window.period
   var out = "  {group.names()} {danger}: {wording.period(period)}, {wording.samples(period.sample_count())}\n"
-  out.add("    {edges(period)}\n")
+  out.add("    {edges(window, unread)}\n")
   for culprit in window.culprits {
     times = wording.range(culprit.first, culprit.last)
       + if culprit.is_steady { "" } else { ", on and off" }
@@ -81,14 +82,21 @@ fn window_text(group: SignalSet, harm: Str, window: Window) -> Text {
   out
 }
 
-// A window's true edges lie in the gaps on either side of it.
-fn edges(period: Period) -> Text {
+// A window's true edges lie in the gaps on either side of it. But a missed descriptor can't be seen
+// in a sample whose descriptors are unread, so it may go on there.
+fn edges(window: Window, unread: Set<Size>) -> Text {
+  period = window.period
+  needs_descriptors = window.risk == :bypass
   opened = match period.previous {
+    some(previous) if needs_descriptors and unread.has(previous.number) =>
+      "Open when the descriptors became readable"
     some(previous) => "Opened in {wording.range(previous, period.first)}"
     none => "Open from the first sample"
   }
 
   closed = match period.next {
+    some(next) if needs_descriptors and unread.has(next.number) =>
+      "still open when the descriptors were last readable"
     some(next) => "closed in {wording.range(period.last, next)}"
     none => "still open at the last sample"
   }
