@@ -168,10 +168,19 @@ pub spec fn states_harm(outcomes: [Outcome], sample: Sample, signal: Signal) -> 
     and outcomes.has(:stops) == (has_exposed and action == :stop)
 }
 
+// Nothing else becomes of the signal, though a paused process has to be continued to read it.
+pub spec fn states_only_read(outcomes: [Outcome], sample: Sample) -> Bool {
+  is_paused = any thread in sample.threads { thread.state is :stopped | :held }
+  every outcome: Outcome {
+    outcomes.has(outcome) == (outcome == :read) or (is_paused and outcome is :waits | :continues)
+  }
+}
+
 pub spec fn Forecast.describes(self, sample: Sample, signal: Signal) -> Bool {
   (every risk: Risk { @risks.has(risk) == has_risk(sample, signal, risk) })
     and states_harm(@outcomes, sample, signal)
     and (@descriptor == :reliable) == is_reliable(sample, signal)
+    and (if @descriptor == :reliable { @risks.is_empty() and states_only_read(@outcomes, sample) })
     and (@descriptor == :unknown) == (sample.descriptors is none)
 }
 
@@ -184,16 +193,6 @@ pub fn of(sample: Sample, signal: Signal) -> Forecast {
     if is_read(sample, signal) and thread.state != :exited and not thread.blocked.has(signal) {
       result.risks.has(:harm)
         or (result.risks.has(:bypass) and is_to_blame(thread, signal, :bypass))
-    }
-  }
-
-  // Nothing else can become of a signal whose descriptor is reliable, though a paused process has
-  // to be continued before it reads it.
-  spec is_paused = any thread in sample.threads { thread.state is :stopped | :held }
-  claim if result.descriptor == :reliable {
-    result.risks.is_empty() and every outcome: Outcome {
-      result.outcomes.has(outcome) == (outcome == :read)
-        or (is_paused and outcome is :waits | :continues)
     }
   }
 

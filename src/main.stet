@@ -82,6 +82,18 @@ fn main() -> u8 {
       and delivered == written
   }
 
+  // Those are the signals that the user chose, or else the default ones for this same watch.
+  claim before findings.verdict(judged, judged_focus) {
+    last observe returned observed
+      and identical(observed, judged)
+      and last Options.chosen_signals returned wanted
+      and (wanted == judged_focus
+        or (wanted is none
+          and last findings.default_focus(basis) returned usual
+          and identical(basis, judged)
+          and usual == judged_focus))
+  }
+
   options = cli.read<Options>("sigwho") catch e { return cli.report(e) }
   chosen = options.chosen_signals()
   plan = Plan {

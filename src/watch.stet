@@ -36,6 +36,9 @@ pub data Watch {
 pub fn attach(process_id: Int, plan: Plan, interrupts: sockets.SignalQueue) -> Watch {
   // The age is read after the origin, so that a delay between the two can't go uncounted.
   claim before Process.read_clock(_) { Clock.monotonic called }
+  claim if succeeds {
+    last follow returned followed and identical(result, followed)
+  }
 
   sampler = Sampler.open(process_id)
   origin = Clock.monotonic()
@@ -47,6 +50,13 @@ pub fn attach(process_id: Int, plan: Plan, interrupts: sockets.SignalQueue) -> W
 pub fn launch(command: exec.Command, plan: Plan, interrupts: sockets.SignalQueue) -> Watch {
   // The time that the program takes to start counts as unseen.
   claim before start_program(_) { Clock.monotonic called }
+
+  // All that it adds to the watch is how the process ended, if it did.
+  claim if succeeds {
+    last follow returned followed
+      and identical(result, Watch { ..followed, ending: result.ending })
+      and (result.ending == followed.ending or followed.ending == :process_ended)
+  }
 
   origin = Clock.monotonic()
   child = start_program(command)
@@ -93,6 +103,9 @@ fn follow(
   plan: Plan,
   interrupts: sockets.SignalQueue,
 ) -> Watch {
+  claim last keep_sampling returned reason and result.ending == reason
+    or (keep_sampling failed _ and result.ending is :failed(_))
+
   var history = History.new(plan.followed)
 
   // What was seen before a failure is still worth reporting.
