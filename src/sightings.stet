@@ -61,16 +61,16 @@ fn History.sightings<T>(
   for done, stint in stints {
     invariant @has_found(found, runs, stints[..done], has_part)
 
+    if not has_part(stint.value) { continue }
+
     from = runs.partition_point(run => run.period.last.number < stint.period.first.number)
     for at in from..runs.size {
       invariant @has_found(found, runs, stints[..done], has_part)
-      invariant every i in 0..at {
-        if has_part(stint.value) { is_noted(found[i], stint, runs[i].period) }
-      }
+      invariant every i in 0..at { is_noted(found[i], stint, runs[i].period) }
 
       period = runs[at].period
       if period.first.number > stint.period.last.number { break }
-      if has_part(stint.value) { note(edit found[at], stint, period) }
+      note(edit found[at], stint, period)
     }
   }
 
