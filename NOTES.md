@@ -1,14 +1,32 @@
 # Notes
 
 ## Open questions
+- **Can SIGHUP kill a gateway that's PID 1 in a container?** The tool says that it's discarded, and may
+  exit with 0. But Linux is believed to drop it only if the main thread leaves it unblocked, and to
+  kill the process if the main thread blocks it and another doesn't. Nobody has tried this yet. To
+  try it, build test/subject.c, run `unshare -pf ./subject 1 default block open none`, and send
+  `subject` a SIGHUP. If it dies, the tool breaks rule 1, and has to call that a danger.
+- **Should `run` give the program a session of its own?** It shares the tool's process group. So when
+  the tool exits, Linux sends the program a SIGHUP if it's stopped and the tool was a shell's job, or
+  if the tool led a terminal's session. That can kill it, just after "left running" (rule 5). A new
+  session would prevent it, but the program would lose its terminal, Ctrl-C and `nohup`.
+- **Is exit code 0 right if the process died of a signal, with no window seen?** It's 0 today, and the
+  report's first line names the signal. The window may have been between samples, or the program may
+  have raised the signal itself after cleaning up. The alternative is 3.
 - **Does a main thread that has exited count as an observed thread?** It stays in /proc with its last
   mask. It's counted, so a descriptor isn't called reliable unless that mask blocks the signal too.
   That's the cautious reading, and Linux does drop an ignored signal by that mask.
 - **What about a thread in `sigwait`?** Linux shows the signals that it waits for as unblocked, and
   doesn't show which those are. The tool says that it can't tell, and calls this neither safe nor
-  deadly.
+  deadly. Reading the process's memory could tell, but needs a debugger's rights.
 - **Which signals are worth a warning?** Most signals kill most programs, by design. Unless the user
   names some, windows are reported for SIGHUP and for the signals that the process seems to expect.
+  One that it only blocks, as for `sigwait`, doesn't count. So a gateway that takes SIGUSR1 that way
+  needs `-s USR1`, or a careless thread isn't named. Counting blocked signals would warn of nearly
+  all of them, since libraries often block everything.
+- **Should every thread's descriptors be read?** Only one thread's are, so a descriptor in another
+  thread's own table is missed, and with a handler that can mean exit code 0. Reading them all would
+  multiply a sample's time by the number of threads.
 
 ## Rules that must always hold
 1. If a thread that was seen could let a signal kill the process, I'm told so, and that thread is named.
