@@ -13,20 +13,6 @@
 - **Is exit code 0 right if the process died of a signal, with no window seen?** It's 0 today, and the
   report's first line names the signal. The window may have been between samples, or the program may
   have raised the signal itself after cleaning up. The alternative is 3.
-- **Does a main thread that has exited count as an observed thread?** It stays in /proc with its last
-  mask. It's counted, so a descriptor isn't called reliable unless that mask blocks the signal too.
-  That's the cautious reading, and Linux does drop an ignored signal by that mask.
-- **What about a thread in `sigwait`?** Linux shows the signals that it waits for as unblocked, and
-  doesn't show which those are. The tool says that it can't tell, and calls this neither safe nor
-  deadly. Reading the process's memory could tell, but needs a debugger's rights.
-- **Which signals are worth a warning?** Most signals kill most programs, by design. Unless the user
-  names some, windows are reported for SIGHUP and for the signals that the process seems to expect.
-  One that it only blocks, as for `sigwait`, doesn't count. So a gateway that takes SIGUSR1 that way
-  needs `-s USR1`, or a careless thread isn't named. Counting blocked signals would warn of nearly
-  all of them, since libraries often block everything.
-- **Should every thread's descriptors be read?** Only one thread's are, so a descriptor in another
-  thread's own table is missed, and with a handler that can mean exit code 0. Reading them all would
-  multiply a sample's time by the number of threads.
 
 ## Rules that must always hold
 1. If a thread that was seen could let a signal kill the process, I'm told so, and that thread is named.
@@ -46,6 +32,9 @@
   couldn't be read.
 - Faults such as SIGSEGV, SIGKILL, SIGSTOP and the C library's signals 32 and 33 only get windows if
   they're named with `-s`. Pending signals and descriptors are listed whatever `-s` says.
+- A main thread that has exited counts as observed, with its last mask. So a descriptor isn't called
+  reliable unless that mask blocks the signal too.
+- A signal that the process only blocks, as for `sigwait`, gets no windows unless it's named with `-s`.
 - Outcomes are those of a signal that's sent to the whole process, as by `kill`.
 - "Waits" means that no thread will take the signal yet, as they all block it or are stopped. With a
   descriptor, it's only said if some thread is stopped, since that may be the one that reads it.
