@@ -156,6 +156,20 @@ test "what can't be told has its own exit code" with scenarios {
   })
 }
 
+const sigwait_line =
+  "A thread was in sigwait. Name the signals that it waits for with -s, to see their windows.\n"
+
+test "a thread in sigwait prevents the all-clear, unless signals are chosen" with scenarios {
+  with_gateway(() => {
+    write_file("/proc/100/task/100/wchan", "do_sigtimedwait")
+    ran = run_command("--for 0s attach 100")
+    expect ran.exit_code == 3 and ran.stdout.contains("seen for SIGHUP.\n{sigwait_line}\n")
+
+    chosen = run_command("--for 0s -s HUP attach 100")
+    expect chosen.exit_code == 0 and not chosen.stdout.contains(sigwait_line)
+  })
+}
+
 test "sigwait casts no doubt on a signal that it can't wait for" with scenarios {
   with_gateway(() => {
     write_file("/proc/100/task/100/wchan", "do_sigtimedwait")

@@ -12,6 +12,8 @@ import time
 sys.dont_write_bytecode = True
 from support import PROGRAM, compile_c, section, settle, sigwho, thread_states, wait_until
 
+SIGWAIT_LINE = "A thread was in sigwait. Name the signals that it waits for with -s, to see their windows."
+
 
 def without_times(lines):
     return [line.split("  ")[1] for line in lines if "  " in line]
@@ -88,6 +90,25 @@ def a_thread_that_has_left_sigwait_is_blamed():
     assert "is taken by sigwait" in report and "can kill" in report, report
 
 
+def a_gateway_in_sigwait_gets_no_all_clear():
+    with running(compile_c("test/sigwaiter.c"), "gateway") as pid:
+        settle(pid)
+        code, report = sigwho("--for", "200ms", "attach", pid)
+        assert code == 3 and f"No dangerous window was seen for SIGHUP.\n{SIGWAIT_LINE}\n\n" in report, report
+
+        code, report = sigwho("--for", "200ms", "-s", "USR1", "attach", pid)
+        assert code == 1 and SIGWAIT_LINE not in report, report
+        assert re.search(r"SIGUSR1 can kill the process.*\n.*\n +Thread \d+ \(modbus-poll\)", report), report
+
+
+def the_c_librarys_timer_thread_raises_no_doubt():
+    with running(compile_c("test/sigwaiter.c"), "timer") as pid:
+        settle(pid)
+        code, report = sigwho("--for", "200ms", "attach", pid)
+    assert "is taken by sigwait" in report, report
+    assert code == 0 and SIGWAIT_LINE not in report, report
+
+
 def one_bad_thread_is_found_in_a_crowd():
     with running(compile_c("test/crowd.c"), "2000") as pid:
         settle(pid)
@@ -126,6 +147,8 @@ a_stopped_process_is_left_stopped()
 passing_threads_raise_no_false_alarm()
 a_busy_sigwait_raises_no_false_alarm()
 a_thread_that_has_left_sigwait_is_blamed()
+a_gateway_in_sigwait_gets_no_all_clear()
+the_c_librarys_timer_thread_raises_no_doubt()
 one_bad_thread_is_found_in_a_crowd()
 the_time_before_the_watch_is_stated()
 no_signal_is_sent()
