@@ -176,6 +176,20 @@ pub fn History.prepared_for(self) -> SignalSet {
   found
 }
 
+// Some thread was in sigwait, and may have been waiting for a signal that a program can wait for.
+// That's any but SIGKILL, SIGSTOP and the C library's own two.
+pub spec fn History.had_waiter(self) -> Bool {
+  any sample in @samples {
+    any thread in sample.threads { may_await_request(thread) }
+  }
+}
+
+pub spec fn may_await_request(thread: Thread) -> Bool {
+  thread.state == :in_sigwait and any signal: Signal {
+    signal is not 9 | 19 | 32 | 33 and not thread.blocked.has(signal)
+  }
+}
+
 // The numbers of the samples that begin or end a period in which descriptors couldn't be read.
 pub fn History.unread_edges(self) -> Set<Size> {
   unread = @forecasts.runs().filter(run => run.value.1.descriptor == :unknown)

@@ -94,6 +94,13 @@ fn main() -> u8 {
           and usual == judged_focus))
   }
 
+  // Unless the user chose the signals, there's no all-clear if a thread may have waited for one.
+  claim observe never called
+    or result != 0
+    or (last observe returned observed
+      and last Options.chosen_signals returned wanted
+      and (wanted is not none or not observed.history.had_waiter()))
+
   options = cli.read<Options>("sigwho") catch e { return cli.report(e) }
   chosen = options.chosen_signals()
   plan = Plan {
