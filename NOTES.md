@@ -35,6 +35,8 @@
 - A main thread that has exited counts as observed, with its last mask. So a descriptor isn't called
   reliable unless that mask blocks the signal too.
 - A signal that the process only blocks, as for `sigwait`, gets no windows unless it's named with `-s`.
+  So without `-s`, a thread that was in `sigwait` in any sample is a doubt. It doesn't count if all
+  that it leaves unblocked is among SIGKILL, SIGSTOP, 32 and 33, as with the C library's timer thread.
 - Outcomes are those of a signal that's sent to the whole process, as by `kill`.
 - "Waits" means that no thread will take the signal yet, as they all block it or are stopped. With a
   descriptor, it's only said if some thread is stopped, since that may be the one that reads it.
@@ -48,7 +50,7 @@
   marked "on and off" if it wasn't to blame in some sample between those.
 - Real-time signals are named as glibc does, so SIGRTMIN is 34.
 - Exit code 3 means that no danger was seen, but there was no sample, descriptors couldn't be read,
-  or a signal's fate depends on what `sigwait` waits for.
+  a signal's fate depends on what `sigwait` waits for, or the part on windows ends with a doubt.
 - SIGTERM and SIGHUP end a watch as Ctrl-C does. If sampling fails partway, what was seen is still
   reported, and a report that can't be saved is printed. Both exit with 2.
 - A kernel thread, or the ID of a thread in place of its process's, is refused.

@@ -27,6 +27,11 @@ pub fn default_focus(watch: Watch) -> SignalSet {
   SignalSet.of(candidates.filter(signals.can_be_request))
 }
 
+// The default focus can't take in what a thread in sigwait waits for, since Linux doesn't show it.
+pub fn may_miss_awaited(watch: Watch, is_default_focus: Bool) -> Bool {
+  is_default_focus and watch.history.saw_waiter()
+}
+
 // Some sample gave one of these signals this risk.
 pub spec fn had_risk(history: History, focus: SignalSet, risk: Risk) -> Bool {
   any signal: Signal {
@@ -34,7 +39,7 @@ pub spec fn had_risk(history: History, focus: SignalSet, risk: Risk) -> Bool {
   }
 }
 
-pub fn verdict(watch: Watch, focus: SignalSet) -> Verdict {
+pub fn verdict(watch: Watch, focus: SignalSet, is_default_focus: Bool) -> Verdict {
   // Nothing is known of a signal that wasn't followed, so it would look safe.
   proved require every signal: Signal {
     if focus.has(signal) { watch.history.followed.has(signal) }
@@ -47,6 +52,7 @@ pub fn verdict(watch: Watch, focus: SignalSet) -> Verdict {
     } else if had_risk(watch.history, focus, :harm) or had_risk(watch.history, focus, :bypass) {
       1
     } else if had_risk(watch.history, focus, :unclear)
+        or (is_default_focus and watch.history.had_waiter())
         or samples.is_empty()
         or any sample in samples { sample.descriptors is none } {
           3
@@ -74,7 +80,8 @@ pub fn verdict(watch: Watch, focus: SignalSet) -> Verdict {
 
   coverage = history.coverage
   is_blind = coverage.samples == 0 or coverage.missing_descriptors > 0
-  if is_blind or was_seen(:unclear, history, focus) { :unclear } else { :nothing_seen }
+  is_in_doubt = was_seen(:unclear, history, focus) or may_miss_awaited(watch, is_default_focus)
+  if is_blind or is_in_doubt { :unclear } else { :nothing_seen }
 }
 
 fn was_seen(risk: Risk, history: History, focus: SignalSet) -> Bool {

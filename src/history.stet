@@ -176,6 +176,21 @@ pub fn History.prepared_for(self) -> SignalSet {
   found
 }
 
+// Whether a thread was ever seen in sigwait, other than one like the C library's timer thread.
+pub fn History.saw_waiter(self) -> Bool {
+  claim result == @had_waiter()
+
+  stints = @threads.runs()
+  prove every run in stints { @samples[run.period.first.number].threads.has(run.value) }
+  stints.any(run => is_waiter(run.value))
+}
+
+fn is_waiter(thread: Thread) -> Bool {
+  claim result == may_await_request(thread)
+
+  thread.state == :in_sigwait and thread.blocked.union(signals.reserved) != SignalSet.full()
+}
+
 // Some thread was in sigwait, and may have been waiting for a signal that a program can wait for.
 // That's any but SIGKILL, SIGSTOP and the C library's own two.
 pub spec fn History.had_waiter(self) -> Bool {

@@ -74,19 +74,21 @@ fn main() -> u8 {
   claim observe never called
     or result == 2
     or (last findings.verdict returned verdict and result == verdict.exit_code)
-  claim before findings.verdict(judged, judged_focus) {
-    last report.text(reported, reported_focus) returned written
+  claim before findings.verdict(judged, judged_focus, judged_as_default) {
+    last report.text(reported, reported_focus, reported_as_default) returned written
       and identical(reported, judged)
       and reported_focus == judged_focus
+      and reported_as_default == judged_as_default
       and last deliver(delivered, _) returned _
       and delivered == written
   }
 
   // Those are the signals that the user chose, or else the default ones for this same watch.
-  claim before findings.verdict(judged, judged_focus) {
+  claim before findings.verdict(judged, judged_focus, judged_as_default) {
     last observe returned observed
       and identical(observed, judged)
       and last Options.chosen_signals returned wanted
+      and judged_as_default == (wanted is none)
       and (wanted == judged_focus
         or (wanted is none
           and last findings.default_focus(basis) returned usual
@@ -112,9 +114,9 @@ fn main() -> u8 {
   seen = observe(options.command, plan) catch e { return complain("{e}") }
 
   focus = chosen else findings.default_focus(seen)
-  deliver(report.text(seen, focus), options.output?.path()) catch e {
+  deliver(report.text(seen, focus, chosen is none), options.output?.path()) catch e {
     return complain("couldn't write the report: {e}")
   }
 
-  findings.verdict(seen, focus).exit_code
+  findings.verdict(seen, focus, chosen is none).exit_code
 }

@@ -5,6 +5,7 @@ import unix
 import server/scenarios { CommandResult, read_file, run_command, start_command, write_file }
 import ./fake_proc
 import ./sample { Thread }
+import ./signals { Signal }
 
 const hup = SignalSet.of([1])
 const gateway = Thread { id: 100, name: "gateway", blocked: hup }
@@ -167,6 +168,36 @@ test "a thread in sigwait prevents the all-clear, unless signals are chosen" wit
 
     chosen = run_command("--for 0s -s HUP attach 100")
     expect chosen.exit_code == 0 and not chosen.stdout.contains(sigwait_line)
+  })
+}
+
+test "a waiting thread counts unless it blocks all that a program can wait for" with scenarios {
+  with_gateway(() => {
+    signal: Signal = each(1..65)
+    blocked = SignalSet { bits: ~SignalSet.of([9, 19, 32, 33, signal]).bits }
+    set_thread(Thread { id: 101, name: "timer", blocked })
+    write_file("/proc/100/task/101/wchan", "do_sigtimedwait")
+
+    counts = signal is not 9 | 19 | 32 | 33
+    ran = run_command("--for 0s attach 100")
+    expect ran.stdout.contains(sigwait_line) == counts
+
+    // The waiter can take SIGHUP from its descriptor.
+    expect ran.exit_code == if signal == 1 { 1 } else if counts { 3 } else { 0 }
+  })
+}
+
+test "a thread that was in sigwait is still told of after it leaves, or after a failure"
+    with scenarios {
+  with_gateway(() => {
+    write_file("/proc/100/task/100/wchan", "do_sigtimedwait")
+    does_fail = each(false, true)
+    (code, text) = watch_change(() => {
+      write_file("/proc/100/task/100/wchan", "do_poll")
+      if does_fail { write_file("/proc/100/stat", "nonsense") }
+    })
+
+    expect text.contains(sigwait_line) and code == if does_fail { 2 } else { 3 }
   })
 }
 

@@ -1,4 +1,5 @@
 // Writes up a watch. `focus` is the signals whose windows and threads the user wants to know.
+import ./findings
 import ./forecast { Forecast, Outcome }
 import ./history { History, Sighting, ThreadSignal, Window }
 import ./periods { Period, Run }
@@ -10,7 +11,7 @@ import ./wording
 // A timeline only gives examples of the threads. A window names them all.
 const takers_shown = 3
 
-pub fn text(watch: Watch, focus: SignalSet) -> Text {
+pub fn text(watch: Watch, focus: SignalSet, is_default_focus: Bool = false) -> Text {
   history = watch.history
   if history.coverage.samples == 0 {
     return "{heading(watch)}\nNo sample could be taken, so nothing is known.\n"
@@ -18,7 +19,7 @@ pub fn text(watch: Watch, focus: SignalSet) -> Text {
 
   sections = [
     heading(watch),
-    windows(history, focus),
+    windows(history, focus) + doubts(watch, is_default_focus),
     timelines(history, focus),
     listing("Signal descriptors", history.descriptors.runs(), describe_descriptor),
     listing("Pending for the whole process", history.pending_for_process(), signals.name),
@@ -58,6 +59,18 @@ fn windows(history: History, focus: SignalSet) -> Text {
   } else {
     "Dangerous windows\n{out}"
   }
+}
+
+// The reasons to think that the windows aren't the whole story.
+fn doubts(watch: Watch, is_default_focus: Bool) -> Text {
+  var out = ""
+  if findings.may_miss_awaited(watch, is_default_focus) {
+    out.add(
+      "A thread was in sigwait. Name the signals that it waits for with -s, to see their windows.\n"
+    )
+  }
+
+  out
 }
 
 fn window_text(group: SignalSet, harm: Str, window: Window, unread: Set<Size>) -> Text {

@@ -87,6 +87,9 @@ pub fn parse(word: Str) -> Signal? {
 // Bit 0 is signal 1, as in the masks that /proc shows.
 pub data SignalSet { bits: u64 = 0 }
 
+// The signals that a program can't block or wait for: Linux's two, and the C library's.
+pub const reserved = SignalSet.of([sigkill, sigstop, 32, 33])
+
 pub fn SignalSet.full() -> SignalSet {
   claim every signal: Signal { result.has(signal) }
 
