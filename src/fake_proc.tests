@@ -15,6 +15,7 @@ pub fn status(
   tracer: Int = 0,
   is_running: Bool = false,
   sleeps: Int = 0,
+  is_init: Bool = false,  // whether it's PID 1 inside a container
 ) -> List<u8> {
   state = match thread.state {
     :exited => "Z (zombie)"
@@ -25,6 +26,7 @@ pub fn status(
 
   lines = [
     "Name:\t{thread.name}\nState:\t{state}\nTgid:\t100\nPid:\t{thread.id}\nTracerPid:\t{tracer}",
+    if is_init { "NStgid:\t100\t1" } else { "NStgid:\t100" },
     "VmSize:\t1 kB\nThreads:\t{thread_count}\nvoluntary_ctxt_switches:\t{sleeps}",
     "SigPnd:\t{hex(thread.pending)}\nShdPnd:\t{hex(process_pending)}\nSigBlk:\t{hex(thread.blocked)}",
     "SigIgn:\t{hex(thread.ignored)}\nSigCgt:\t{hex(thread.caught)}\n",

@@ -209,6 +209,27 @@ test "sigwait casts no doubt on a signal that it can't wait for" with scenarios 
   })
 }
 
+test "a container's PID 1 can be killed if its main thread blocks the signal" with scenarios {
+  (main_blocks, other_blocks, outcome, code) = each(
+    (true, false, "kills the process", 1),
+    (false, true, "is discarded", 0),
+    (false, false, "is discarded", 0),
+    (true, true, "waits", 0),
+  )
+  with_gateway(() => {
+    write_file("/proc/100/task/100/fdinfo/3", fake_proc.ordinary_descriptor)
+    for (id, blocks) in [(100, main_blocks), (7, other_blocks)] {
+      thread = Thread { id, name: "t", blocked: if blocks { hup } else { SignalSet {} } }
+      write_file("/proc/100/task/{id}/status", fake_proc.status(thread, is_init: true))
+    }
+
+    ran = run_command("--for 0s -s HUP attach 100")
+    expect ran.exit_code == code and ran.stdout.contains("s  {outcome}\n")
+    expect ran.stdout.contains("Thread 7 (t) leaves it unblocked") == (code == 1)
+    expect not ran.stdout.contains("Thread 100")
+  })
+}
+
 test "a stopped process reads no descriptor until SIGCONT continues it" with scenarios {
   with_gateway(() => {
     set_thread(Thread { ..gateway, state: :stopped })
