@@ -1,3 +1,7 @@
+import ./fake_proc
+import ./procfs
+import ./sample { ThreadState }
+
 const hup = SignalSet.of([1])
 const empty = SignalSet {}
 
@@ -126,4 +130,49 @@ test "the timeline has each sample's forecast, and the threads that could take t
   }
 
   expect next == scenes.size
+}
+
+// The test below compares PID 1 with an ordinary process, whose threads ignore the signal just
+// where PID 1's are spared.
+data Member { blocks: Bool, state: ThreadState }
+data InitScene { main: Member, others: [Member?; 2], has_handler: Bool, has_descriptor: Bool }
+
+fn InitScene.sample(self, signal: Signal, is_init: Bool) -> Sample {
+  only = SignalSet.of([signal])
+  spares_all = not @main.blocks and @main.state != :in_sigwait
+  var threads = List<Thread>()
+  for id, place in [@others[0], some(@main), @others[1]] {
+    member = place else continue
+    is_main = id == 1
+    if member.state == :exited and not is_main { continue }  // The sampler leaves these out.
+
+    is_spared = (is_main or spares_all) and signal is not 9 | 19
+    shown = Thread {
+      id: 99 + id,
+      name: "t",
+      blocked: if member.blocks { only } else { empty },
+      caught: if @has_handler { only } else { empty },
+      ignored: if is_spared and not is_init { only } else { empty },
+    }
+
+    parsed = procfs.parse_status(fake_proc.status(shown, is_init: is_init)).thread
+    threads.push(Thread { ..parsed, state: member.state })
+  }
+
+  signals = if @has_descriptor { only } else { empty }
+  Sample { threads, descriptors: [Descriptor { number: 3, signals }] }
+}
+
+test "PID 1's other threads are only spared while its main thread is open to the signal" (
+  scenes: List<InitScene>,
+) {
+  signal: Signal = each(1, 3, 9, 17, 19, 20)
+  var init = History.new(SignalSet.of([signal])), ordinary = History.new(SignalSet.of([signal]))
+  for scene in scenes {
+    init.add(scene.sample(signal, is_init: true), 0s, 0s)
+    ordinary.add(scene.sample(signal, is_init: false), 0s, 0s)
+  }
+
+  expect init.windows(signal) == ordinary.windows(signal)
+  expect init.timeline(signal) == ordinary.timeline(signal)
 }
