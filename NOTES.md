@@ -1,11 +1,6 @@
 # Notes
 
 ## Open questions
-- **Can SIGHUP kill a gateway that's PID 1 in a container?** The tool says that it's discarded, and may
-  exit with 0. But Linux is believed to drop it only if the main thread leaves it unblocked, and to
-  kill the process if the main thread blocks it and another doesn't. Nobody has tried this yet. To
-  try it, build test/subject.c, run `unshare -pf ./subject 1 default block open none`, and send
-  `subject` a SIGHUP. If it dies, the tool breaks rule 1, and has to call that a danger.
 - **Should `run` give the program a session of its own?** It shares the tool's process group. So when
   the tool exits, Linux sends the program a SIGHUP if it's stopped and the tool was a shell's job, or
   if the tool led a terminal's session. That can kill it, just after "left running" (rule 5). A new
@@ -22,6 +17,8 @@
 5. The tool sends my process no signal, even when the tool itself stops.
 6. The report never passes off time that it didn't see as seen: it states the gaps between samples,
    and what it wasn't allowed to read.
+7. In PID 1, a thread is named for a signal just as in any other process, whenever the main thread
+   blocks that signal.
 
 ## Other rules
 - A window is dangerous if the signal can kill or stop the process, or if a thread can take it from
@@ -40,8 +37,10 @@
 - Outcomes are those of a signal that's sent to the whole process, as by `kill`.
 - "Waits" means that no thread will take the signal yet, as they all block it or are stopped. With a
   descriptor, it's only said if some thread is stopped, since that may be the one that reads it.
-- PID 1 discards a signal that it has no handler for, but SIGKILL and SIGSTOP are shown as they'd act
-  from outside its container. SIGTSTP, SIGTTIN and SIGTTOU are shown as stopping even an orphaned group.
+- PID 1 discards a signal that it has no handler for. But in a sample where its main thread blocks the
+  signal or is in `sigwait`, its other threads are judged as in any process. SIGKILL and SIGSTOP are
+  shown as they'd act from outside its container.
+- SIGTSTP, SIGTTIN and SIGTTOU are shown as stopping even an orphaned group.
 - A gap runs from the start of one sample to the end of the next. The report gives the average, the
   five longest, and the unseen time at each end. Times are rounded outward.
 - Signals with the same history are listed together. A window names all of its threads, and a

@@ -66,7 +66,7 @@ pub fn verdict(watch: Watch, focus: SignalSet, is_default_focus: Bool) -> Verdic
     every sample in samples {
       every thread in sample.threads {
         if result.exit_code == 0 and focus.has(signal) {
-          not forecast.endangers(thread, signal)
+          not forecast.endangers(sample, thread, signal)
             and not (forecast.is_read(sample, signal) and forecast.is_open_to(thread, signal))
         }
       }

@@ -28,17 +28,30 @@ pub type Risk =
 
 pub data Forecast { outcomes: List<Outcome>, descriptor: DescriptorStatus, risks: List<Risk> }
 
-// What happens if the signal is delivered to this thread.
-fn delivery(thread: Thread, signal: Signal) -> Outcome {
+// What happens if the signal is delivered to this thread. `is_spared` is from `init_spares_all`.
+fn delivery(thread: Thread, signal: Signal, is_spared: Bool = false) -> Outcome {
   if thread.caught.has(signal) { return :handled }
   if thread.ignored.has(signal) { return :discarded }
-  if thread.is_in_init and signal != sigkill and signal != sigstop { return :discarded }
+  if is_spared or (thread.leads_init and signal != sigkill and signal != sigstop) {
+    return :discarded
+  }
+
   match signals.default_action(signal) {
     :terminate => :kills
     :dump_core => :dumps_core
     :stop => :stops
     :discard => :discarded
   }
+}
+
+// PID 1 drops a signal that it has no handler for, but Linux is believed to go by its main thread's
+// mask. In sigwait, that thread's own mask is hidden, and may block the signal.
+fn init_spares_all(sample: Sample, signal: Signal) -> Bool {
+  signal != sigkill
+    and signal != sigstop
+    and sample.threads.any(
+      thread => thread.leads_init and not thread.blocked.has(signal) and thread.state != :in_sigwait
+    )
 }
 
 // Linux drops an ignored signal as it's sent unless the main thread blocks it, and goes by that
@@ -72,12 +85,13 @@ fn descriptor_status(sample: Sample, signal: Signal) -> DescriptorStatus {
   if sample.threads.all(thread => thread.blocked.has(signal)) { :reliable } else { :unreliable }
 }
 
-fn is_present(risk: Risk, sample: Sample, signal: Signal) -> Bool {
+fn is_present(risk: Risk, sample: Sample, signal: Signal, is_spared: Bool) -> Bool {
   threads = sample.threads
-  threads.any(thread => is_to_blame(thread, signal, risk))
-    and (risk != :bypass
-      or (sample.has_descriptor(signal)
-        and not threads.any(thread => is_to_blame(thread, signal, :harm))))
+  threads.any(thread => is_to_blame(thread, signal, risk)) and match risk {
+    :harm | :unclear => not is_spared
+    :bypass => sample.has_descriptor(signal)
+      and (is_spared or not threads.any(thread => is_to_blame(thread, signal, :harm)))
+  }
 }
 
 // Whether the thread would still be paused after this signal was sent.
@@ -85,11 +99,12 @@ fn stays_paused(thread: Thread, signal: Signal) -> Bool {
   signal != sigkill and (thread.state == :held or (thread.state == :stopped and signal != sigcont))
 }
 
-fn is_possible(outcome: Outcome, sample: Sample, signal: Signal) -> Bool {
+fn is_possible(outcome: Outcome, sample: Sample, signal: Signal, is_spared: Bool) -> Bool {
   threads = sample.threads
   match outcome {
-    :kills | :dumps_core | :stops | :handled | :discarded =>
-      threads.any(thread => can_take(thread, signal) and delivery(thread, signal) == outcome)
+    :kills | :dumps_core | :stops | :handled | :discarded => threads.any(
+      thread => can_take(thread, signal) and delivery(thread, signal, is_spared) == outcome
+    )
     :accepted => threads.any(thread => can_take(thread, signal) and may_accept(thread, signal))
     :read => sample.has_descriptor(signal)
     // A paused thread may be the one that reads the descriptor.
@@ -102,21 +117,33 @@ fn is_possible(outcome: Outcome, sample: Sample, signal: Signal) -> Bool {
 // The claims' terms follow. They use none of the code above, so that a slip there can't change
 // them.
 
-// Nothing stands between the signal and its default action.
+// Nothing in this thread stands between the signal and its default action.
 pub spec fn has_default(thread: Thread, signal: Signal) -> Bool {
   not thread.caught.has(signal)
     and not thread.ignored.has(signal)
-    and (not thread.is_in_init or signal == sigkill or signal == sigstop)
+    and (not thread.leads_init or signal == sigkill or signal == sigstop)
 }
 
-// A live thread leaves the signal unblocked, to take its default action.
-pub spec fn is_exposed(thread: Thread, signal: Signal) -> Bool {
+// The process is PID 1, and its main thread is known to leave the signal unblocked.
+pub spec fn is_shielded(sample: Sample, signal: Signal) -> Bool {
+  signal is not 9 | 19 and any thread in sample.threads {
+    thread.leads_init and not (thread.blocked.has(signal) or thread.state == :in_sigwait)
+  }
+}
+
+// A live thread leaves the signal unblocked, with its default action.
+pub spec fn is_unguarded(thread: Thread, signal: Signal) -> Bool {
   thread.state != :exited and not thread.blocked.has(signal) and has_default(thread, signal)
 }
 
+// The signal could take its default action through this thread.
+pub spec fn is_exposed(sample: Sample, thread: Thread, signal: Signal) -> Bool {
+  is_unguarded(thread, signal) and not is_shielded(sample, signal)
+}
+
 // The signal could kill or stop the process through this thread.
-pub spec fn endangers(thread: Thread, signal: Signal) -> Bool {
-  is_exposed(thread, signal) and signals.default_action(signal) != :discard
+pub spec fn endangers(sample: Sample, thread: Thread, signal: Signal) -> Bool {
+  is_exposed(sample, thread, signal) and signals.default_action(signal) != :discard
 }
 
 // The thread leaves the signal unblocked, and is alive or else makes Linux drop it.
@@ -131,10 +158,12 @@ pub spec fn may_wait_for(thread: Thread, signal: Signal) -> Bool {
   thread.state == :in_sigwait and signal is not 9 | 19
 }
 
+// The thread gives the signal this risk, in a sample that has the risk.
 pub spec fn is_culprit(thread: Thread, signal: Signal, risk: Risk) -> Bool {
+  lets_harm = is_unguarded(thread, signal) and signals.default_action(signal) != :discard
   match risk {
-    :harm => endangers(thread, signal) and not may_wait_for(thread, signal)
-    :unclear => endangers(thread, signal) and may_wait_for(thread, signal)
+    :harm => lets_harm and not may_wait_for(thread, signal)
+    :unclear => lets_harm and may_wait_for(thread, signal)
     :bypass => is_open_to(thread, signal)
   }
 }
@@ -149,7 +178,8 @@ pub spec fn is_reliable(sample: Sample, signal: Signal) -> Bool {
 }
 
 pub spec fn has_culprit(sample: Sample, signal: Signal, risk: Risk) -> Bool {
-  any thread in sample.threads { is_culprit(thread, signal, risk) }
+  (risk == :bypass or not is_shielded(sample, signal))
+    and any thread in sample.threads { is_culprit(thread, signal, risk) }
 }
 
 pub spec fn has_risk(sample: Sample, signal: Signal, risk: Risk) -> Bool {
@@ -162,7 +192,7 @@ pub spec fn has_risk(sample: Sample, signal: Signal, risk: Risk) -> Bool {
 // The signal is said to kill or stop just when that's its default action and a thread is exposed.
 pub spec fn states_harm(outcomes: [Outcome], sample: Sample, signal: Signal) -> Bool {
   action = signals.default_action(signal)
-  has_exposed = any thread in sample.threads { is_exposed(thread, signal) }
+  has_exposed = any thread in sample.threads { is_exposed(sample, thread, signal) }
   outcomes.has(:kills) == (has_exposed and action == :terminate)
     and outcomes.has(:dumps_core) == (has_exposed and action == :dump_core)
     and outcomes.has(:stops) == (has_exposed and action == :stop)
@@ -198,7 +228,7 @@ pub fn of(sample: Sample, signal: Signal) -> Forecast {
 
   // One exposed thread is enough for a warning, whatever the others do, and it gets the blame.
   claim every thread in sample.threads {
-    if is_exposed(thread, signal) and signals.default_action(signal) != :discard {
+    if is_exposed(sample, thread, signal) and signals.default_action(signal) != :discard {
       risk: Risk = if may_wait_for(thread, signal) { :unclear } else { :harm }
       result.risks.has(risk)
         and is_to_blame(thread, signal, risk)
@@ -231,9 +261,10 @@ pub fn of(sample: Sample, signal: Signal) -> Forecast {
   // Something always becomes of a signal.
   claim any outcome: Outcome { outcome != :continues and result.outcomes.has(outcome) }
 
+  is_spared = init_spares_all(sample, signal)
   Forecast {
-    outcomes: Outcome.all.filter(outcome => is_possible(outcome, sample, signal)),
+    outcomes: Outcome.all.filter(outcome => is_possible(outcome, sample, signal, is_spared)),
     descriptor: descriptor_status(sample, signal),
-    risks: Risk.all.filter(risk => is_present(risk, sample, signal)),
+    risks: Risk.all.filter(risk => is_present(risk, sample, signal, is_spared)),
   }
 }

@@ -80,7 +80,7 @@ test "a main thread that has exited can't kill, but can still lose an ignored si
 }
 
 test "PID 1 drops a signal that it has no handler for" {
-  init = Thread { ..plain, is_in_init: true }
+  init = Thread { ..plain, leads_init: true }
   expect of(bare([init]), sighup) == expected([:discarded], [])
   expect of(bare([Thread { ..init, caught: hup }]), sighup) == expected([:handled], [])
   expect of(bare([init]), sigkill) == expected([:kills], [:harm])

@@ -328,7 +328,7 @@ pub fn History.windows(self, signal: Signal) -> List<Window> {
   // in a window that says so.
   claim every number, sample in @samples {
     every thread in sample.threads {
-      if @followed.has(signal) and forecast.endangers(thread, signal) {
+      if @followed.has(signal) and forecast.endangers(sample, thread, signal) {
         any window in result {
           window.period.covers(number)
             and (window.risk == :harm or (window.risk == :unclear and thread.state == :in_sigwait))

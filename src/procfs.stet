@@ -87,7 +87,8 @@ pub fn parse_status(file: [u8]) -> Status {
       pending: fields.mask("SigPnd"),
       caught: fields.mask("SigCgt"),
       ignored: fields.mask("SigIgn"),
-      is_in_init: fields.number("Tgid") == 1 or fields.last_word_is("NStgid", "1"),
+      leads_init: fields.number("Pid") == fields.number("Tgid")
+        and (fields.number("Tgid") == 1 or fields.last_word_is("NStgid", "1")),
     },
     process_id: fields.number("Tgid"),
     process_pending: fields.mask("ShdPnd"),

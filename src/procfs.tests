@@ -54,8 +54,14 @@ expect changed("S (sleeping)", "T (stopped)").thread.state == :stopped
 expect changed("S (sleeping)", "t (tracing stop)").thread.state == :held
 expect changed("S (sleeping)", "R (running)").is_running
 expect changed("TracerPid:\t0", "TracerPid:\t77").is_traced
-expect changed("NStgid:\t2214", "NStgid:\t2214\t1").thread.is_in_init
-expect not changed("NStgid:\t2214", "NStgid:\t2214\t11").thread.is_in_init
+
+test "only the main thread leads a PID 1, whether it's seen from outside its container or inside" {
+  leader = status.replace("\nPid:\t2216", "\nPid:\t2214")
+  expect parse_status(leader.replace("NStgid:\t2214", "NStgid:\t2214\t1")).thread.leads_init
+  expect parse_status(leader.replace("NStgid:\t2214\n", "").replace("2214", "1")).thread.leads_init
+  expect not parse_status(leader.replace("NStgid:\t2214", "NStgid:\t2214\t11")).thread.leads_init
+  expect not changed("NStgid:\t2214", "NStgid:\t2214\t1").thread.leads_init
+}
 
 test "a mask that's missing or damaged isn't taken to be empty" {
   expect changed("SigBlk:\t8000000000000201\n", "") fails BadField { name: "SigBlk" }

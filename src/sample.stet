@@ -23,7 +23,7 @@ pub data Thread {
   pending: SignalSet = SignalSet {},  // for this thread alone
   caught: SignalSet = SignalSet {},
   ignored: SignalSet = SignalSet {},
-  is_in_init: Bool = false,  // whether its process is PID 1, as in a container
+  leads_init: Bool = false,  // whether it's the main thread of a PID 1, as in a container
 }
 
 // A signalfd, and the signals that it reads.
