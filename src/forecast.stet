@@ -268,3 +268,20 @@ pub fn of(sample: Sample, signal: Signal) -> Forecast {
     risks: Risk.all.filter(risk => is_present(risk, sample, signal, is_spared)),
   }
 }
+
+pub spec fn as_ordinary(thread: Thread) -> Thread { Thread { ..thread, leads_init: false } }
+
+// While PID 1's main thread blocks a signal, the risks and the blame are those of any other
+// process. These two decide which threads a window names.
+pub proof fn init_is_judged_alike(init: Sample, ordinary: Sample, signal: Signal, risk: Risk) {
+  require ordinary.threads == init.threads.map(as_ordinary)
+  require ordinary.descriptors == init.descriptors
+  require every thread in init.threads {
+    if thread.leads_init { thread.blocked.has(signal) }
+  }
+
+  claim has_risk(init, signal, risk) == has_risk(ordinary, signal, risk)
+  claim every thread in init.threads {
+    is_culprit(thread, signal, risk) == is_culprit(as_ordinary(thread), signal, risk)
+  }
+}
