@@ -31,6 +31,16 @@ expect_exit 1 run sh -c 'sleep 1; kill -USR2 $$'
 expect_text 'had been killed by SIGUSR2'
 expect_text 'SIGUSR2 can kill the process'
 
+# A death only counts if the signal's windows are reported, and an exit code is no death.
+expect_exit 0 -s WINCH -o report.txt run sh -c 'sleep 0.5; kill -TERM $$'
+[ ! -s out ]
+expect_exit 1 -s TERM -o report.txt run sh -c 'sleep 0.5; kill -TERM $$'
+[ ! -s out ]
+expect_exit 0 -s WINCH -o report.txt run sh -c 'sleep 0.5; exit 156'
+[ ! -s out ]
+echo reload | expect_exit 0 -s WINCH -o report.txt run sh -c 'sleep 0.5; read word; echo got $word'
+[ "$(cat out)" = 'got reload' ]
+
 # It inherits what's ignored, as under nohup.
 (trap '' HUP; expect_exit 0 -s HUP run sleep 1)
 expect_text 'is discarded'

@@ -13,6 +13,7 @@ sys.dont_write_bytecode = True
 from support import PROGRAM, compile_c, section, settle, sigwho, thread_states, wait_until
 
 SIGWAIT_LINE = "A thread was in sigwait. Name the signals that it waits for with -s, to see their windows."
+DEATH_LINE = "SIGHUP killed the process, though no window was open for it at the last sample."
 
 
 def without_times(lines):
@@ -109,6 +110,18 @@ def the_c_librarys_timer_thread_raises_no_doubt():
     assert code == 0 and SIGWAIT_LINE not in report, report
 
 
+def a_death_that_no_window_explains_is_told():
+    # Samples are few and fall between the phases, so that none lands in the instant before the death.
+    run = ["-s", "HUP", "-i", "400ms", "run", compile_c("test/victim.c")]
+    ran = subprocess.run(["nohup", PROGRAM, *run, "raise", "1000"], stdout=subprocess.PIPE, text=True)
+    assert f"No dangerous window was seen for SIGHUP.\n{DEATH_LINE}\n\n" in ran.stdout, ran
+    assert ran.returncode == 3, ran
+
+    code, report = sigwho(*run, "unblock", 1100)
+    windows = section(report, "Dangerous windows")
+    assert code == 1 and windows[0].startswith("SIGHUP can kill") and windows[-1] == DEATH_LINE, report
+
+
 def one_bad_thread_is_found_in_a_crowd():
     with running(compile_c("test/crowd.c"), "2000") as pid:
         settle(pid)
@@ -149,6 +162,7 @@ a_busy_sigwait_raises_no_false_alarm()
 a_thread_that_has_left_sigwait_is_blamed()
 a_gateway_in_sigwait_gets_no_all_clear()
 the_c_librarys_timer_thread_raises_no_doubt()
+a_death_that_no_window_explains_is_told()
 one_bad_thread_is_found_in_a_crowd()
 the_time_before_the_watch_is_stated()
 no_signal_is_sent()
