@@ -73,6 +73,9 @@ pub fn verdict(watch: Watch, focus: SignalSet, is_default_focus: Bool) -> Verdic
     }
   }
 
+  // Nor is it given if one of them did kill the process, whatever the samples showed.
+  claim if watch.ending is :killed(signal) and focus.has(signal) { result.exit_code != 0 }
+
   if watch.ending is :failed(_) { return :failed }
 
   history = watch.history
