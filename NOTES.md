@@ -5,9 +5,6 @@
   the tool exits, Linux sends the program a SIGHUP if it's stopped and the tool was a shell's job, or
   if the tool led a terminal's session. That can kill it, just after "left running" (rule 5). A new
   session would prevent it, but the program would lose its terminal, Ctrl-C and `nohup`.
-- **Is exit code 0 right if the process died of a signal, with no window seen?** It's 0 today, and the
-  report's first line names the signal. The window may have been between samples, or the program may
-  have raised the signal itself after cleaning up. The alternative is 3.
 
 ## Rules that must always hold
 1. If a thread that was seen could let a signal kill the process, I'm told so, and that thread is named.
@@ -19,6 +16,7 @@
    and what it wasn't allowed to read.
 7. In PID 1, a thread is named for a signal just as in any other process, whenever the main thread
    blocks that signal.
+8. I never get exit code 0 when the report says that a signal whose windows it reports killed my process.
 
 ## Other rules
 - A window is dangerous if the signal can kill or stop the process, or if a thread can take it from
@@ -50,6 +48,8 @@
 - Real-time signals are named as glibc does, so SIGRTMIN is 34.
 - Exit code 3 means that no danger was seen, but there was no sample, descriptors couldn't be read,
   a signal's fate depends on what `sigwait` waits for, or the part on windows ends with a doubt.
+- A death is a doubt if the last sample had no window of any kind for its signal, even if the program
+  raised it itself. With no sample, only the report's first line tells of it.
 - SIGTERM and SIGHUP end a watch as Ctrl-C does. If sampling fails partway, what was seen is still
   reported, and a report that can't be saved is printed. Both exit with 2.
 - A kernel thread, or the ID of a thread in place of its process's, is refused.

@@ -32,6 +32,24 @@ pub fn may_miss_awaited(watch: Watch, is_default_focus: Bool) -> Bool {
   is_default_focus and watch.history.saw_waiter()
 }
 
+// The signal in focus that killed the process, if the last sample had no window open for it.
+pub fn unforeseen_killer(watch: Watch, focus: SignalSet) -> Signal? {
+  claim every signal: Signal {
+    (result == signal)
+      == (watch.ending == :killed(signal)
+        and focus.has(signal)
+        and watch.history.followed.has(signal)
+        and watch.history.samples.last() is some(sample)
+        and every risk: Risk { not forecast.has_risk(sample, signal, risk) })
+  }
+
+  :killed(signal) = watch.ending else return none
+  if not focus.has(signal) { return none }
+  runs = watch.history.forecasts_of(signal)
+  latest = try runs.last()
+  if latest.value.risks.is_empty() { signal } else { none }
+}
+
 // Some sample gave one of these signals this risk.
 pub spec fn had_risk(history: History, focus: SignalSet, risk: Risk) -> Bool {
   any signal: Signal {
@@ -53,6 +71,7 @@ pub fn verdict(watch: Watch, focus: SignalSet, is_default_focus: Bool) -> Verdic
       1
     } else if had_risk(watch.history, focus, :unclear)
         or (is_default_focus and watch.history.had_waiter())
+        or (watch.ending is :killed(signal) and focus.has(signal))
         or samples.is_empty()
         or any sample in samples { sample.descriptors is none } {
           3
@@ -83,7 +102,9 @@ pub fn verdict(watch: Watch, focus: SignalSet, is_default_focus: Bool) -> Verdic
 
   coverage = history.coverage
   is_blind = coverage.samples == 0 or coverage.missing_descriptors > 0
-  is_in_doubt = was_seen(:unclear, history, focus) or may_miss_awaited(watch, is_default_focus)
+  is_in_doubt = was_seen(:unclear, history, focus)
+    or unforeseen_killer(watch, focus) is not none
+    or may_miss_awaited(watch, is_default_focus)
   if is_blind or is_in_doubt { :unclear } else { :nothing_seen }
 }
 

@@ -19,7 +19,7 @@ pub fn text(watch: Watch, focus: SignalSet, is_default_focus: Bool = false) -> T
 
   sections = [
     heading(watch),
-    windows(history, focus) + doubts(watch, is_default_focus),
+    windows(history, focus) + doubts(watch, focus, is_default_focus),
     timelines(history, focus),
     listing("Signal descriptors", history.descriptors.runs(), describe_descriptor),
     listing("Pending for the whole process", history.pending_for_process(), signals.name),
@@ -62,8 +62,14 @@ fn windows(history: History, focus: SignalSet) -> Text {
 }
 
 // The reasons to think that the windows aren't the whole story.
-fn doubts(watch: Watch, is_default_focus: Bool) -> Text {
+fn doubts(watch: Watch, focus: SignalSet, is_default_focus: Bool) -> Text {
   var out = ""
+  if findings.unforeseen_killer(watch, focus) is some(signal) {
+    out.add(
+      "{signals.name(signal)} killed the process, though no window was open for it at the last sample.\n"
+    )
+  }
+
   if findings.may_miss_awaited(watch, is_default_focus) {
     out.add(
       "A thread was in sigwait. Name the signals that it waits for with -s, to see their windows.\n"

@@ -166,6 +166,41 @@ test "a window isn't said to close just because the descriptors can't be read" {
   expect report.contains("can miss its descriptor") and not report.contains("closed in")
 }
 
+test "a death is told just if its signal is in focus, and the last sample has no window for it" {
+  (last, has_window) = each(
+    (Sample { threads: [blocking] }, false),
+    (Sample { threads: [Thread { ..open, caught: hup }], descriptors: none }, false),
+    (Sample { threads: [open] }, true),
+    (Sample { threads: [Thread { ..open, caught: hup }], descriptors: reader }, true),
+    (Sample { threads: [Thread { ..open, state: :in_sigwait }] }, true),
+  )
+  first = Sample { threads: [each(open, blocking)] }
+  ending = each(watch.Ending.killed(1), :killed(15), :exited(129), :process_ended)
+  report = text(Watch { ..watch_of([first, last], SignalSet.full()), ending }, hup)
+  expect report.contains("killed the process, though") == (ending == :killed(1) and not has_window)
+}
+
+test "the part on windows ends with a death, and then with sigwait" {
+  waiter = Thread { ..blocking, state: :in_sigwait }
+  seen = Watch { ..watch_of([Sample { threads: [waiter] }]), ending: :killed(1) }
+  expect text(seen, hup, is_default_focus: true).contains("""
+    No dangerous window was seen for SIGHUP.
+    SIGHUP killed the process, though no window was open for it at the last sample.
+    A thread was in sigwait. Name the signals that it waits for with -s, to see their windows.
+
+    Outcomes of SIGHUP
+    """)
+}
+
+test "with no sample, a death is only in the heading" {
+  expect text(Watch { ..watch_of([]), ending: :killed(1) }, hup, is_default_focus: true) == """
+    Process 100 (gateway) had been killed by SIGHUP by 0.000s.
+
+    No sample could be taken, so nothing is known.
+
+    """
+}
+
 test "any samples can be reported, and no thread's name can drive the terminal" (
   samples: List<Sample>,
   focus: Signal,
