@@ -1,10 +1,9 @@
 # Notes
 
 ## Open questions
-- **Should `run` give the program a session of its own?** It shares the tool's process group. So when
-  the tool exits, Linux sends the program a SIGHUP if it's stopped and the tool was a shell's job, or
-  if the tool led a terminal's session. That can kill it, just after "left running" (rule 5). A new
-  session would prevent it, but the program would lose its terminal, Ctrl-C and `nohup`.
+- **Does a thread that a debugger holds count as stopped, for the warning of a SIGHUP?** It does today.
+  A stopped program looks like that once it's traced, and Linux still sends it the SIGHUP. The price is
+  a needless warning for one that only the debugger holds.
 
 ## Rules that must always hold
 1. If a thread that was seen could let a signal kill the process, I'm told so, and that thread is named.
@@ -52,4 +51,7 @@
   raised it itself. With no sample, only the report's first line tells of it.
 - SIGTERM and SIGHUP end a watch as Ctrl-C does. If sampling fails partway, what was seen is still
   reported, and a report that can't be saved is printed. Both exit with 2.
+- `run` warns of a SIGHUP however its watch ends, even with no sample. The tool counts as a terminal's
+  controlling process if it was one at the start, as a hangup doesn't prevent the SIGHUP. If /proc
+  can't be read to tell the program's group, it's taken to be in the tool's still.
 - A kernel thread, or the ID of a thread in place of its process's, is refused.

@@ -205,6 +205,12 @@ pub spec fn may_await_request(thread: Thread) -> Bool {
   }
 }
 
+// Whether a thread was stopped in the last sample. A debugger's hold can hide a stop by job
+// control.
+pub fn History.ends_stopped(self) -> Bool {
+  @threads.runs().any(run => run.period.next is none and run.value.state is :stopped | :held)
+}
+
 // The numbers of the samples that begin or end a period in which descriptors couldn't be read.
 pub fn History.unread_edges(self) -> Set<Size> {
   unread = @forecasts.runs().filter(run => run.value.1.descriptor == :unknown)

@@ -52,6 +52,12 @@ test "a window for a thread in sigwait isn't cut by another, and windows are in 
     == [(:unclear, [(0, 1, 2, true)]), (:harm, [(1, 2, 1, true)])]
 }
 
+test "a history ends stopped just if its last sample has a stopped thread" (samples: List<Sample>) {
+  expect history_of(samples).ends_stopped()
+    == (samples.last() is some(last)
+      and last.threads.any(thread => thread.state is :stopped | :held))
+}
+
 // The model below works from these plain facts about SIGHUP, and keeps every sample.
 type Mask = absent | blocks | open
 data Scene { masks: [Mask; 3], has_handler: Bool, has_descriptor: Bool }

@@ -277,3 +277,18 @@ test "a program that can't be started is an error" with scenarios {
     expect run_command("run notes.txt").stderr.contains("isn't a binary")
   })
 }
+
+test "a stopped program is warned of even if /proc has become unreadable" with scenarios {
+  with_gateway(() => {
+    Exec.register("gateway", exec.Script { steps: [:sleep(1h)] })
+    Exec.pid.answer_next(100)
+    set_thread(Thread { ..gateway, state: :stopped })
+    tool = start_command("-o report run gateway")
+    _ = tasks.sleep(1s)
+    write_file("/proc/100/stat", "nonsense")
+    expect tool.wait_for_exit(1m) == 2
+
+    report = read_file("report") else panic("it reports")
+    expect report.lines()[1].starts_with("Linux may send it SIGHUP")
+  })
+}

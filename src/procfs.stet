@@ -25,6 +25,8 @@ pub data Stat {
   // How long after boot it started. This tells it from a later process with the same ID.
   started: Duration,
   cpu_time: Duration,
+  process_group: Int,
+  has_terminal: Bool,
   is_kernel_thread: Bool,
   has_ended: Bool,
 }
@@ -119,6 +121,8 @@ pub fn parse_stat(file: [u8]) -> Stat {
     name: name.utf8_lossy(),
     started: clock_tick * stat_number(words, 22),
     cpu_time: clock_tick * stat_number(words, 14) + clock_tick * stat_number(words, 15),
+    process_group: stat_number(words, 5),
+    has_terminal: stat_number(words, 7) != 0,
     is_kernel_thread: (flags & kernel_thread_flag) != 0,
     has_ended: words[0] == "Z".bytes and thread_count == 1,
   }

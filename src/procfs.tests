@@ -87,11 +87,16 @@ test "stat is read from the end of the name" {
     name: "a) Z (b",
     started: 12.34s,
     cpu_time: 70ms,
+    process_group: 7,
+    has_terminal: false,
     is_kernel_thread: false,
     has_ended: false,
   }
 
   expect parse_stat(stat.replace("4194560", "2129984")).is_kernel_thread
+
+  in_job = parse_stat(stat.replace("1 7 7 0 -1", "1 6 5 34816 4"))
+  expect in_job.process_group == 6 and in_job.has_terminal
 }
 
 test "a process hasn't ended while its exited main thread has company" {

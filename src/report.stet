@@ -33,7 +33,7 @@ pub fn text(watch: Watch, focus: SignalSet, is_default_focus: Bool = false) -> T
 fn heading(watch: Watch) -> Text {
   process = "Process {wording.named(watch.process_id, watch.name)}"
   time = wording.to_time(watch.ended_at)
-  match watch.ending {
+  first_line = match watch.ending {
     :exited(code) => "{process} had exited with code {code} by {time}.\n"
     :killed(signal) => "{process} had been killed by {signals.name(signal)} by {time}.\n"
     :process_ended => "{process} had ended by {time}. Only its parent can tell how.\n"
@@ -41,6 +41,10 @@ fn heading(watch: Watch) -> Text {
     :interrupted => "{process} was watched for {time}, until this tool was told to stop.\n"
     :failed(reason) => "{process} was watched for {time}, until sampling failed: {reason}\n"
   }
+
+  if not watch.may_get_sighup { return first_line }
+  first_line
+    + "Linux may send it SIGHUP when this tool exits. Use \"run setsid PROGRAM\" to prevent that.\n"
 }
 
 fn windows(history: History, focus: SignalSet) -> Text {

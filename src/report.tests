@@ -201,6 +201,15 @@ test "with no sample, a death is only in the heading" {
     """
 }
 
+test "the warning of a SIGHUP is the second line, with samples or without" {
+  samples: List<Sample> = each([], [Sample { threads: [blocking] }])
+  lines =
+    text(Watch { ..watch_of(samples), may_get_sighup: true }, hup).lines().map(line => copy line)
+  expect lines[1]
+    == `Linux may send it SIGHUP when this tool exits. Use "run setsid PROGRAM" to prevent that.`
+  expect lines[2] == ""
+}
+
 test "any samples can be reported, and no thread's name can drive the terminal" (
   samples: List<Sample>,
   focus: Signal,

@@ -53,6 +53,12 @@ pub fn Sampler.next(edit self) -> Reading {
   :seen(sample else return :unsettled)
 }
 
+pub fn Sampler.is_alive_in(self, process_group: Int) -> Bool {
+  read_stat(@process_id)?.process_group == process_group and @find_live_thread() is not none
+}
+
+pub fn has_terminal(process_id: Int) -> Bool { read_stat(process_id)?.has_terminal == true }
+
 fn Sampler.read_sample(edit self) -> Sample? {
   // An exited thread lists no descriptors, so they're read through one that's alive before and
   // after. They're read before the masks because a program blocks a signal before it opens a

@@ -31,6 +31,7 @@ pub data Watch {
   history: History,
   ending: Ending,
   ended_at: Duration,
+  may_get_sighup: Bool = false,  // from Linux, when this tool exits
 }
 
 pub fn attach(process_id: Int, plan: Plan, interrupts: sockets.SignalQueue) -> Watch {
@@ -51,12 +52,19 @@ pub fn launch(command: exec.Command, plan: Plan, interrupts: sockets.SignalQueue
   // The time that the program takes to start counts as unseen.
   claim before start_program(_) { Clock.monotonic called }
 
-  // All that it adds to the watch is how the process ended, if it did.
+  // All that it adds to the watch is how the process ended, or what may yet end it.
   claim if succeeds {
     last follow returned followed
-      and identical(result, Watch { ..followed, ending: result.ending })
+      and identical(result, Watch {
+        ..followed,
+        ending: result.ending,
+        may_get_sighup: result.may_get_sighup,
+      })
       and (result.ending == followed.ending or followed.ending == :process_ended)
   }
+
+  // This is asked first, since a hangup takes the terminal away but doesn't prevent the SIGHUP.
+  is_controlling = is_controlling_process()
 
   origin = Clock.monotonic()
   child = start_program(command)
@@ -74,7 +82,22 @@ pub fn launch(command: exec.Command, plan: Plan, interrupts: sockets.SignalQueue
     }
   }
 
+  // Linux sends SIGHUP to a terminal's foreground group when its controlling process exits, and to
+  // a group that's orphaned while it has a stopped process.
+  watch.may_get_sighup = (is_controlling or watch.history.ends_stopped())
+    and not Exec.has_ended(child)
+    and is_in_own_group(sampler)
   watch
+}
+
+// A failure in these two mustn't cost the report, so it's taken as a reason to warn.
+fn is_controlling_process() -> Bool {
+  own_id = Process.pid()
+  Process.identity().session == own_id and (sampler.has_terminal(own_id) catch _ { true })
+}
+
+fn is_in_own_group(program: Sampler) -> Bool {
+  program.is_alive_in(Process.identity().process_group) catch _ { true }
 }
 
 // The child is detached, because any other kind is sent SIGKILL when this program ends. It stays in
