@@ -1,9 +1,7 @@
 # Notes
 
 ## Open questions
-- **Does a thread that a debugger holds count as stopped, for the warning of a SIGHUP?** It does today.
-  A stopped program looks like that once it's traced, and Linux still sends it the SIGHUP. The price is
-  a needless warning for one that only the debugger holds.
+None.
 
 ## Rules that must always hold
 1. If a thread that was seen could let a signal kill the process, I'm told so, and that thread is named.
@@ -16,6 +14,9 @@
 7. In PID 1, a thread is named for a signal just as in any other process, whenever the main thread
    blocks that signal.
 8. I never get exit code 0 when the report says that a signal whose windows it reports killed my process.
+9. A check passes only if the signal was seen to work, and nothing went wrong between the first and last
+   samples where it did, whatever the grace.
+10. An expectation hides nothing: the rest of the report is just what `-s` would give.
 
 ## Other rules
 - A window is dangerous if the signal can kill or stop the process, or if a thread can take it from
@@ -46,7 +47,8 @@
   marked "on and off" if it wasn't to blame in some sample between those.
 - Real-time signals are named as glibc does, so SIGRTMIN is 34.
 - Exit code 3 means that no danger was seen, but there was no sample, descriptors couldn't be read,
-  a signal's fate depends on what `sigwait` waits for, or the part on windows ends with a doubt.
+  a signal's fate depends on what `sigwait` waits for, the part on windows ends with a doubt, or a
+  check says "can't tell". An expected signal's windows count for nothing, even if `-s` names it too.
 - A death is a doubt if the last sample had no window of any kind for its signal, even if the program
   raised it itself. With no sample, only the report's first line tells of it.
 - SIGTERM and SIGHUP end a watch as Ctrl-C does. If sampling fails partway, what was seen is still
@@ -54,4 +56,19 @@
 - `run` warns of a SIGHUP however its watch ends, even with no sample. The tool counts as a terminal's
   controlling process if it was one at the start, as a hangup doesn't prevent the SIGHUP. If /proc
   can't be read to tell the program's group, it's taken to be in the tool's still.
+- For that warning, a thread that a debugger holds counts as stopped.
 - A kernel thread, or the ID of a thread in place of its process's, is refused.
+
+### Checks, with `--expect`
+- An outcome is possible if the timeline lists it. But descriptors that couldn't be read aren't taken to
+  be absent, so they're never the reason that a sample is wrong.
+- A thread is to blame by what would become of the signal in that sample. So where PID 1 discards it,
+  that meets `ignored`.
+- A time that equals `--grace` is within it, and a wait that equals `--may-wait` isn't too long.
+- Checks are in order of signal number, and stretches in order of time. Consecutive wrong samples make
+  one stretch, and so do unknown ones. Good samples, short waits and all that's inside an excused
+  stretch aren't listed. An excused stretch is listed if it has a sample, even if that only waited.
+- A stretch that went wrong lists its threads in order of ID, and one that changed its name under each.
+  It lists none if only a descriptor, or the lack of the expected outcome, made it wrong.
+- "It was never seen to work." is said if no sample was ready, and then "It killed the process." if it did.
+- With no sample there are no checks, so the report and the exit code are those of `-s`.
