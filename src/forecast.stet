@@ -79,6 +79,16 @@ pub fn is_to_blame(thread: Thread, signal: Signal, risk: Risk) -> Bool {
   }
 }
 
+// The threads outside sigwait that can take the signal, with another outcome than this one.
+pub fn diverters(sample: Sample, signal: Signal, outcome: Outcome) -> List<Thread> {
+  is_spared = init_spares_all(sample, signal)
+  sample.threads.filter(
+    thread => thread.state != :in_sigwait
+      and can_take(thread, signal)
+      and delivery(thread, signal, is_spared) != outcome
+  )
+}
+
 fn descriptor_status(sample: Sample, signal: Signal) -> DescriptorStatus {
   if sample.descriptors is none { return :unknown }
   if not sample.has_descriptor(signal) { return :absent }
