@@ -1,9 +1,11 @@
 // All that has been seen of a process, and the timelines and windows that follow from it.
 import ./coverage { Coverage }
+import ./expectation { Expectation }
 import ./forecast { Forecast, Risk }
 import ./periods { Pass, Period, Run, Tracker }
 import ./sample { Descriptor, Sample, Thread }
 import ./signals { Signal, SignalSet }
+import ./trial { Trial }
 
 part sightings, proofs/history
 
@@ -35,6 +37,7 @@ pub type History {
   // Signals with the same forecast share a run, since programs often block them all at once.
   forecasts: Tracker<(SignalSet, Forecast)> = Tracker.new(),
   pub readonly followed: SignalSet,
+  pub readonly trials: List<Trial>,  // one for each expectation
   // For proofs alone: every sample, and when it was taken.
   pub readonly samples: ProofOnly<List<Sample>> = proof_only([]),
   pub readonly passes: ProofOnly<List<Pass>> = proof_only([]),
@@ -75,13 +78,13 @@ pub spec fn is_pending_in(sample: Sample, item: ThreadSignal) -> Bool {
   }
 }
 
-pub fn History.new(followed: SignalSet) -> History {
+pub fn History.new(followed: SignalSet, expected: [Expectation] = []) -> History {
   claim result.followed == followed and result.samples.is_empty()
 
-  History { followed }
+  History { followed, trials: expected.map(Trial.new) }
 }
 
-fn name_of(thread: Thread) -> ThreadName { ThreadName { id: thread.id, name: thread.name } }
+pub fn name_of(thread: Thread) -> ThreadName { ThreadName { id: thread.id, name: thread.name } }
 
 pub fn History.add(edit self, sample: Sample, start: Duration, end: Duration) {
   claim @samples == old @samples + [sample] and @followed == old @followed
@@ -96,6 +99,7 @@ pub fn History.add(edit self, sample: Sample, start: Duration, end: Duration) {
   @process_pending.observe(sample.process_pending.list(), pass)
   @thread_pending.observe(thread_signals(sample), pass)
   @forecasts.observe(forecasts_in(sample, @followed), pass)
+  for edit trial in @trials { trial.add(sample, pass) }
 }
 
 fn forecasts_in(sample: Sample, followed: SignalSet) -> List<(SignalSet, Forecast)> {
