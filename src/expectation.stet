@@ -10,9 +10,21 @@ pub table Way | outcome: Outcome {
   ignored     | :discarded
 }
 
-pub data Expectation { signal: Signal, way: Way }
+pub const default_may_wait = 1s
 
-pub type Standing = wrong | unknown | waiting | good
+pub data Expectation {
+  signal: Signal,
+  way: Way,
+  may_wait: Duration = default_may_wait,
+  grace: Duration? = none,  // for the start-up and for the exit
+}
+
+pub table Standing | is_ready: Bool {
+  wrong            | false
+  unknown          | true
+  waiting          | false
+  good             | true
+}
 
 pub data Assessment { standing: Standing, culprits: List<Thread> }
 
