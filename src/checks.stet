@@ -29,7 +29,13 @@ pub data Check {
   has_killed: Bool,
 }
 
-pub fn of(trial: Trial, watch: Watch) -> Check {
+// In order of signal number. With no sample there's nothing to check, even after a death.
+pub fn all(watch: Watch) -> List<Check> {
+  if watch.history.coverage.samples == 0 { return [] }
+  watch.history.trials.map(trial => of(trial, watch)).sorted_by(check => check.expectation.signal)
+}
+
+fn of(trial: Trial, watch: Watch) -> Check {
   expectation = trial.expectation
   spells = trial.spells
   from = end_of_start_up(trial)

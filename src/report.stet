@@ -1,4 +1,5 @@
 // Writes up a watch. `focus` is the signals whose windows and threads the user wants to know.
+import ./checks { Check }
 import ./findings
 import ./forecast { Forecast, Outcome }
 import ./history { History, Sighting, ThreadSignal, Window }
@@ -19,6 +20,7 @@ pub fn text(watch: Watch, focus: SignalSet, is_default_focus: Bool = false) -> T
 
   sections = [
     heading(watch),
+    expectations(checks.all(watch)),
     windows(history, focus) + doubts(watch, focus, is_default_focus),
     timelines(history, focus),
     listing("Signal descriptors", history.descriptors.runs(), describe_descriptor),
@@ -45,6 +47,27 @@ fn heading(watch: Watch) -> Text {
   if not watch.may_get_sighup { return first_line }
   first_line
     + "Linux may send it SIGHUP when this tool exits. Use \"run setsid PROGRAM\" to prevent that.\n"
+}
+
+fn expectations(results: [Check]) -> Text {
+  if results.is_empty() { return "" }
+
+  var out = "Expectations\n"
+  for check in results {
+    expected = check.expectation
+    out.add("  {signals.name(expected.signal)}={expected.way.name}: {check.grade.phrase}\n")
+    for stretch in check.stretches {
+      out.add("    {wording.range(stretch.first, stretch.last)}  {stretch.remark.phrase}\n")
+      for culprit in stretch.culprits {
+        out.add("      Thread {wording.thread(culprit)} can take it.\n")
+      }
+    }
+
+    if not check.was_ready { out.add("    It was never seen to work.\n") }
+    if check.has_killed { out.add("    It killed the process.\n") }
+  }
+
+  out
 }
 
 fn windows(history: History, focus: SignalSet) -> Text {

@@ -1,3 +1,4 @@
+import ./expectation { Expectation }
 import ./sample { Descriptor, Sample, Thread }
 
 const hup = SignalSet.of([1])
@@ -7,8 +8,8 @@ const library = Thread { id: 101, name: "modbus" }
 const reader: List<Descriptor> = [Descriptor { number: 3, signals: hup }]
 
 // Sample n takes the first millisecond of the nth tenth of a second.
-fn watch_of(samples: [Sample], followed: SignalSet = hup) -> Watch {
-  var history = History.new(followed)
+fn watch_of(samples: [Sample], followed: SignalSet = hup, expected: [Expectation] = []) -> Watch {
+  var history = History.new(followed, expected)
   for number, sample in samples { history.add(sample, 100ms * number, 100ms * number + 1ms) }
   Watch {
     process_id: 100,
@@ -217,6 +218,78 @@ test "any samples can be reported, and no thread's name can drive the terminal" 
   chosen = SignalSet.of([focus])
   report = text(watch_of(samples, chosen), chosen)
   expect report.bytes.all(byte => byte >= ' ' or byte == '\n')
+}
+
+test "the expectations come before the windows, in order of signal number" {
+  term = SignalSet.of([15])
+  (starting, running) = (Thread { ..open, caught: term }, Thread { ..blocking, caught: term })
+  working = Sample { threads: [running], descriptors: reader }
+  samples: List<Sample> = [
+    Sample { threads: [starting] },
+    Sample { threads: [running] },
+    working,
+    Sample { ..working, threads: [running, Thread { ..library, caught: term }] },
+    working,
+  ]
+  both = hup.union(term)
+  expected: List<Expectation> = [
+    Expectation { signal: 15, way: :handler, grace: 2s },
+    Expectation { signal: 1, way: :descriptor, grace: 2s },
+  ]
+  expect text(watch_of(samples, both, expected), both).starts_with("""
+    Process 100 (gateway) was watched for 0.500s, and left running.
+
+    Expectations
+      SIGHUP=descriptor: failed
+        0.000s to 0.101s  excused as start-up
+        0.300s to 0.301s  went wrong
+          Thread 101 (modbus) can take it.
+      SIGTERM=handler: passed
+
+    Dangerous windows
+    """)
+}
+
+test "the other stretches have their own words" {
+  seen = watch_of(
+    [
+      Sample { threads: [blocking] },
+      Sample { threads: [blocking], descriptors: none },
+      Sample { threads: [open] },
+    ],
+    expected: [Expectation { signal: 1, way: :descriptor, may_wait: 0s, grace: 99ms }],
+  )
+  expect section(text(Watch { ..seen, ending: :exited(0), ended_at: 200ms }, hup), "Expectations")
+    == [
+      "  SIGHUP=descriptor: failed",
+      "    0.000s to 0.001s  waited too long",
+      "    0.100s to 0.101s  can't tell",
+      "    0.200s to 0.201s  excused as exit",
+    ]
+}
+
+test "a check ends by saying that the signal never worked, and then that it killed" {
+  seen = watch_of([Sample { threads: [blocking] }], hup, [Expectation { signal: 1, way: :handler }])
+  expect section(text(seen, hup), "Expectations")
+    == ["  SIGHUP=handler: can't tell", "    It was never seen to work."]
+  expect section(text(Watch { ..seen, ending: :killed(1) }, hup), "Expectations")
+    == ["  SIGHUP=handler: failed", "    It was never seen to work.", "    It killed the process."]
+}
+
+test "an expectation only adds its own part, in which no name can drive the terminal" (
+  samples: List<Sample>,
+  expected: Expectation,
+  ending: watch.Ending,
+) {
+  chosen = SignalSet.of([1, expected.signal])
+  checked = Watch { ..watch_of(samples, chosen, [expected]), ending }
+  part = expectations(checks.all(checked))
+  expect part.is_empty() == samples.is_empty()
+  expect part.bytes.all(byte => byte >= ' ' or byte == '\n')
+
+  top = heading(checked)
+  rest = text(Watch { ..watch_of(samples, chosen), ending }, chosen).trim_prefix(top)
+  expect text(checked, chosen) == top + (if samples.is_empty() { "" } else { "\n{part}" }) + rest
 }
 
 // The test below reads a report as a person would, and checks it against each sample. Its model
