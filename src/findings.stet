@@ -1,4 +1,5 @@
 // Decides which signals deserve a warning, and what the watch comes to.
+import ./checks
 import ./forecast { Risk }
 import ./history { History, is_expected }
 import ./periods
@@ -50,10 +51,12 @@ pub fn unforeseen_killer(watch: Watch, focus: SignalSet) -> Signal? {
   if latest.value.risks.is_empty() { signal } else { none }
 }
 
-// Some sample gave one of these signals this risk.
+// Some sample gave one of these signals this risk, other than a signal that's expected.
 pub spec fn had_risk(history: History, focus: SignalSet, risk: Risk) -> Bool {
   any signal: Signal {
-    focus.has(signal) and any sample in history.samples { forecast.has_risk(sample, signal, risk) }
+    focus.has(signal)
+      and not history.has_trial(signal)
+      and any sample in history.samples { forecast.has_risk(sample, signal, risk) }
   }
 }
 
@@ -67,24 +70,27 @@ pub fn verdict(watch: Watch, focus: SignalSet, is_default_focus: Bool) -> Verdic
   claim result.exit_code
     == if watch.ending is :failed(_) {
       2
-    } else if had_risk(watch.history, focus, :harm) or had_risk(watch.history, focus, :bypass) {
-      1
-    } else if had_risk(watch.history, focus, :unclear)
-        or (is_default_focus and watch.history.had_waiter())
-        or (watch.ending is :killed(signal) and focus.has(signal))
-        or samples.is_empty()
-        or any sample in samples { sample.descriptors is none } {
-          3
-        } else {
-          0
-        }
+    } else if had_risk(watch.history, focus, :harm)
+        or had_risk(watch.history, focus, :bypass)
+        or any check in checks.all(watch) { check.grade == :failed } {
+          1
+        } else if had_risk(watch.history, focus, :unclear)
+            or (any check in checks.all(watch) { check.grade == :unclear })
+            or (is_default_focus and watch.history.had_waiter())
+            or (watch.ending is :killed(signal) and focus.has(signal))
+            or samples.is_empty()
+            or any sample in samples { sample.descriptors is none } {
+              3
+            } else {
+              0
+            }
 
   // The all-clear is never given if a thread could have let one of these signals kill or stop the
-  // process, or have taken it from its descriptor.
+  // process, or have taken it from its descriptor. An expected signal is judged by its check.
   claim every signal: Signal {
     every sample in samples {
       every thread in sample.threads {
-        if result.exit_code == 0 and focus.has(signal) {
+        if result.exit_code == 0 and focus.has(signal) and not watch.history.has_trial(signal) {
           not forecast.endangers(sample, thread, signal)
             and not (forecast.is_read(sample, signal) and forecast.is_open_to(thread, signal))
         }
@@ -98,16 +104,22 @@ pub fn verdict(watch: Watch, focus: SignalSet, is_default_focus: Bool) -> Verdic
   if watch.ending is :failed(_) { return :failed }
 
   history = watch.history
-  if was_seen(:harm, history, focus) or was_seen(:bypass, history, focus) { return :dangerous }
+  results = checks.all(watch)
+  is_dangerous = was_seen(:harm, history, focus)
+    or was_seen(:bypass, history, focus)
+    or results.any(check => check.grade == :failed)
+  if is_dangerous { return :dangerous }
 
   coverage = history.coverage
   is_blind = coverage.samples == 0 or coverage.missing_descriptors > 0
   is_in_doubt = was_seen(:unclear, history, focus)
+    or results.any(check => check.grade == :unclear)
     or unforeseen_killer(watch, focus) is not none
     or may_miss_awaited(watch, is_default_focus)
   if is_blind or is_in_doubt { :unclear } else { :nothing_seen }
 }
 
+// An expected signal's check takes the place of its windows.
 fn was_seen(risk: Risk, history: History, focus: SignalSet) -> Bool {
   proved require every signal: Signal {
     if focus.has(signal) { history.followed.has(signal) }
@@ -115,7 +127,7 @@ fn was_seen(risk: Risk, history: History, focus: SignalSet) -> Bool {
 
   claim result == had_risk(history, focus, risk)
 
-  focus.list().any(signal => was_seen_for(risk, history, signal))
+  focus.list().any(signal => not history.has_trial(signal) and was_seen_for(risk, history, signal))
 }
 
 fn was_seen_for(risk: Risk, history: History, signal: Signal) -> Bool {

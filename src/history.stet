@@ -84,6 +84,10 @@ pub fn History.new(followed: SignalSet, expected: [Expectation] = []) -> History
   History { followed, trials: expected.map(Trial.new) }
 }
 
+pub fn History.has_trial(self, signal: Signal) -> Bool {
+  @trials.any(trial => trial.expectation.signal == signal)
+}
+
 pub fn name_of(thread: Thread) -> ThreadName { ThreadName { id: thread.id, name: thread.name } }
 
 pub fn History.add(edit self, sample: Sample, start: Duration, end: Duration) {
