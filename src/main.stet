@@ -4,9 +4,10 @@ import exec
 import io
 import sockets
 import system
+import ./expectation { Expectation, Way, default_may_wait }
 import ./findings
 import ./report
-import ./signals { SignalSet }
+import ./signals { Signal, SignalSet }
 import ./watch { Plan, Watch }
 
 // Its only dealings with other programs are to start one, detached, and to ask how that one ended.
@@ -15,12 +16,19 @@ claim never uses programs except [exec.start_detached, Exec.pid, Exec.has_ended,
 
 // Shows what each signal could do to a process over time, and which threads put it at risk.
 data Options {
-  signal: List<SignalName>,   // follow only this signal, such as HUP or 10
-  interval: Interval = 10ms,  // the pause between samples
-  limit: Limit?,              // stop after this long, or after one sample if it's 0s
-  output: cli.File?,          // save the report here, in place of printing it
+  signal: List<SignalName>,    // follow only this signal, such as HUP or 10
+  expected: List<NameAndWay>,  // check a signal: WAY is handler, descriptor, sigwait or ignored
+  may_wait: Limit?,            // how long an expected signal may wait, if not 1s
+  grace: Limit?,               // excuse a start-up or a clean exit that's no longer than this
+  interval: Interval = 10ms,   // the pause between samples
+  limit: Limit?,               // stop after this long, or after one sample if it's 0s
+  output: cli.File?,           // save the report here, in place of printing it
   command: Command,
 }
+  where are_distinct(expected), "a signal is expected twice",
+    may_wait is none or not expected.is_empty(), "--may-wait needs --expect",
+    grace is none or not expected.is_empty(), "--grace needs --expect",
+    grace is none or command is :run(_, _), "--grace is only for run"
 
 type Command =
   | run(program: cli.Setting, arguments: cli.Rest)  // start a program, and watch it from then on
@@ -28,6 +36,9 @@ type Command =
 
 Options is cli.Cli {
   signal as "-s --signal NAME",
+  expected as "--expect NAME=WAY",
+  may_wait as "--may-wait TIME",
+  grace as "--grace TIME",
   interval as "-i --interval TIME",
   limit as "--for TIME",
   output as "-o --output FILE",
@@ -37,15 +48,33 @@ Options is cli.Cli {
 type SignalName = Text
   where signals.parse(it) is not none, "has to be a signal's name, or a number from 1 to 64"
 
+type NameAndWay = (SignalName, Way)
 type Interval = Duration where it >= 1ms, "has to be at least 1ms"
 type Limit = Duration where it >= 0s, "can't be negative"
 type ProcessId = Int where it >= 1
 
 const failure_code = findings.Verdict.failed.exit_code
 
+fn signal_named(name: SignalName) -> Signal {
+  signals.parse(name) else panic("its type has checked it")
+}
+
+fn are_distinct(expected: [NameAndWay]) -> Bool {
+  Set.of(expected.map(((name, _)) => signal_named(name))).size == expected.size
+}
+
+fn Options.expectations(self) -> List<Expectation> {
+  @expected.map(((name, way)) => Expectation {
+    signal: signal_named(name),
+    way,
+    may_wait: @may_wait else default_may_wait,
+    grace: @grace,
+  })
+}
+
 fn Options.chosen_signals(self) -> SignalSet? {
-  if @signal.is_empty() { return none }
-  SignalSet.of(@signal.map(word => signals.parse(word) else panic("its type has checked it")))
+  named = @signal.map(signal_named) + @expectations().map(expected => expected.signal)
+  if named.is_empty() { none } else { SignalSet.of(named) }
 }
 
 fn observe(command: Command, plan: Plan) -> Watch {
@@ -107,6 +136,7 @@ fn main() -> u8 {
   chosen = options.chosen_signals()
   plan = Plan {
     followed: chosen else SignalSet.full(),
+    expected: options.expectations(),
     pause: options.interval,
     limit: options.limit,
   }

@@ -292,3 +292,106 @@ test "a stopped program is warned of even if /proc has become unreadable" with s
     expect report.lines()[1].starts_with("Linux may send it SIGHUP")
   })
 }
+
+// The lines under "Expectations", without their indentation or times.
+fn expectations_in(report: Str) -> List<Text> {
+  (_, some(rest)) = report.cut_text("\nExpectations\n") else return []
+  rest.cut_text("\n\n").0.lines().map(line => copy (line.cut_text("s  ").1 else line.trim()))
+}
+
+test "an expected signal counts as named with -s" with scenarios {
+  with_gateway(() => {
+    write_file("/proc/100/task/101/wchan", "do_sigtimedwait")
+    set_thread(Thread { ..gateway, id: 101 })
+    options = each("--expect HUP=descriptor", "-s hup --expect 1=descriptor")
+    ran = run_command("--for 0s {options} attach 100")
+    expect ran.exit_code == 0 and expectations_in(ran.stdout) == ["SIGHUP=descriptor: passed"]
+    expect ran.stdout.contains(
+      "\n\nNo dangerous window was seen for SIGHUP.\n\nOutcomes of SIGHUP\n"
+    )
+    expect not ran.stdout.contains("Outcomes of the other signals")
+  })
+}
+
+test "several signals can be expected, beside others that are only followed" with scenarios {
+  with_gateway(() => {
+    options = "--for 0s --expect winch=ignored --expect SIGHUP=descriptor"
+    expect run_command("{options} attach 100").exit_code == 0
+
+    ran = run_command("{options} -s TERM attach 100")
+    expect ran.exit_code == 1 and ran.stdout.contains("SIGTERM can kill")
+    expect expectations_in(ran.stdout) == ["SIGHUP=descriptor: passed", "SIGWINCH=ignored: passed"]
+  })
+}
+
+test "a signal may wait for a second, unless another time is given" with scenarios {
+  (options, code) = each(
+    ("--for 800ms", 3),
+    ("--for 1200ms", 1),
+    ("--for 1200ms --may-wait 2s", 3),
+    ("--for 800ms --may-wait 0s", 1),
+  )
+  with_gateway(() => {
+    write_file("/proc/100/task/100/fdinfo/3", fake_proc.ordinary_descriptor)
+    expect run_command("--expect HUP=descriptor {options} attach 100").exit_code == code
+  })
+}
+
+test "the grace excuses a program's start-up, and its exit with code 0" with scenarios {
+  (grace, status, code, stretches) = each(
+    ("--grace 2s", 0, 0, "passed, excused as start-up, excused as exit"),
+    (
+      "--grace 2s",
+      7,
+      1,
+      "failed, excused as start-up, went wrong, Thread 100 (gateway) can take it.",
+    ),
+    (
+      "--grace 700ms",
+      0,
+      1,
+      "failed, went wrong, Thread 100 (gateway) can take it., excused as exit",
+    ),
+  )
+  with_gateway(() => {
+    Exec.register("gateway", exec.Script { steps: [:sleep(2400ms)], code: status })
+    Exec.pid.answer_next(100)
+    open = Thread { ..gateway, blocked: SignalSet {} }
+    set_thread(open)
+    tool = start_command("--expect HUP=descriptor {grace} -o report run gateway")
+    for thread in [gateway, open] {
+      _ = tasks.sleep(1s)
+      set_thread(thread)
+    }
+
+    _ = tasks.sleep(500ms)
+    write_file("/proc/100/stat", fake_proc.stat(state: "Z"))
+    expect tool.wait_for_exit(1m) == code
+
+    report = read_file("report") else panic("it reports")
+    expect expectations_in(report).join(", ") == "SIGHUP=descriptor: {stretches}"
+  })
+}
+
+test "a mistake in an expectation is refused, and nothing is started" with scenarios {
+  (arguments, message) = each(
+    ("--expect RELOAD=handler run gateway", "has to be a signal's name"),
+    ("--expect =handler run gateway", "--expect"),
+    ("--expect HUP=waits run gateway", "has to be one of"),
+    ("--expect HUP= run gateway", "--expect"),
+    ("--expect HUP run gateway", "--expect"),
+    ("--expect USR1=handler --expect 10=ignored run gateway", "expected twice"),
+    ("--expect HUP=handler --expect HUP=handler run gateway", "expected twice"),
+    ("--expect HUP=handler --may-wait -1s run gateway", "--may-wait has to be a length of time"),
+    ("--expect HUP=handler --grace=-1us run gateway", "--grace has to be a length of time"),
+    ("--expect HUP=handler --grace 0s --for 0s attach 100", "--grace is only for run"),
+    ("-s HUP --may-wait 1s run gateway", "--may-wait needs --expect"),
+    ("-s HUP --grace 0s run gateway", "--grace needs --expect"),
+  )
+  with_gateway(() => {
+    Exec.register("gateway", exec.Script {})
+    ran = run_command(arguments)
+    expect ran.exit_code == 2 and ran.stdout == "" and ran.stderr.contains(message)
+    expect Exec.pid never called
+  })
+}

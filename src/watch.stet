@@ -3,11 +3,17 @@ import exec
 import sockets
 import system
 import unix
+import ./expectation { Expectation }
 import ./history { History }
 import ./sampler { Sampler }
 import ./signals { Signal, SignalSet }
 
-pub data Plan { followed: SignalSet, pause: Duration, limit: Duration? }
+pub data Plan {
+  followed: SignalSet,
+  expected: List<Expectation>,
+  pause: Duration,
+  limit: Duration?,
+}
 
 pub type Ending =
   | exited(Int)
@@ -129,7 +135,7 @@ fn follow(
   claim last keep_sampling returned reason and result.ending == reason
     or (keep_sampling failed _ and result.ending is :failed(_))
 
-  var history = History.new(plan.followed)
+  var history = History.new(plan.followed, plan.expected)
 
   // What was seen before a failure is still worth reporting.
   ending = keep_sampling(edit sampler, edit history, origin, plan, interrupts) catch e {
