@@ -67,6 +67,7 @@ pub type History {
   claim every number, sample in @samples {
     are_forecasts(@forecasts.seen[number], sample, @followed)
   }
+  claim every trial in @trials { trial.samples == @samples and trial.passes == @passes }
 
 pub spec fn ThreadName.names(self, thread: Thread) -> Bool {
   @id == thread.id and @name == thread.name
