@@ -1,5 +1,6 @@
 // Decides whether a signal met its expectation over a whole watch, and what counts against it.
 import ./expectation { Expectation, Standing }
+import ./forecast
 import ./history { ThreadName }
 import ./periods { Pass }
 import ./trial { Spell, Trial, was_to_blame }
@@ -48,20 +49,6 @@ pub fn all(watch: Watch) -> List<Check> {
 
 fn of(trial: Trial, watch: Watch) -> Check {
   claim result.is_true(trial, watch)
-
-  // Whatever the grace, a pass means that the signal was seen to work, and didn't kill the process.
-  claim if result.grade == :passed {
-    watch.ending != :killed(trial.expectation.signal)
-      and any sample in trial.samples { trial.expectation.can_work_in(sample) }
-  }
-
-  // And nothing went wrong from the first good sample to the last.
-  claim every number in 0..trial.samples.size {
-    if result.grade == :passed and is_amid_good(trial, number) {
-      (stood(trial, number, :good) or stood(trial, number, :waiting))
-        and every last in 0..trial.samples.size { not is_long_wait(trial, number, last) }
-    }
-  }
 
   expectation = trial.expectation
   spells = trial.spells
@@ -236,6 +223,51 @@ pub spec fn due_grade(trial: Trial, watch: Watch) -> Grade {
   if watch.ending == :killed(trial.expectation.signal) { return :failed }
   if any number in 0..trial.samples.size { is_fault(trial, watch, number) } { return :failed }
   if ever_stood(trial, :unknown) or not ever_stood(trial, :good) { :unclear } else { :passed }
+}
+
+// Whatever the grace, a pass means that the signal was seen to work, and nothing went wrong from
+// the first good sample to the last. Without a grace, nothing went wrong at all.
+pub proof fn a_pass_is_earned(trial: Trial, watch: Watch) {
+  spec expected = trial.expectation
+  spec passes = due_grade(trial, watch) == :passed
+  claim if passes {
+    watch.ending != :killed(expected.signal) and expected.way != :sigwait
+  }
+
+  claim if passes {
+    any sample in trial.samples { expected.can_work_in(sample) }
+  }
+
+  claim every number in 0..trial.samples.size {
+    if passes and (expected.grace is none or is_amid_good(trial, number)) {
+      (stood(trial, number, :good) or stood(trial, number, :waiting))
+        and every last in 0..trial.samples.size { not is_long_wait(trial, number, last) }
+    }
+  }
+
+  claim if passes { was_kept_safe(trial) } by {
+    prove every sample in trial.samples {
+      if expected.standing_in(sample) is :good | :waiting and expected.signal is not 9 | 19 {
+        every thread in sample.threads {
+          not forecast.puts_at_risk(sample, thread, expected.signal)
+        }
+      }
+    } by {
+      expectation.good_or_waiting_is_safe(expected, sample)
+    }
+  }
+}
+
+// No thread put the signal at risk between two good samples, or at any time if there's no grace.
+pub spec fn was_kept_safe(trial: Trial) -> Bool {
+  expected = trial.expectation
+  expected.signal is 9 | 19 or every number, sample in trial.samples {
+    every thread in sample.threads {
+      if expected.grace is none or is_amid_good(trial, number) {
+        not forecast.puts_at_risk(sample, thread, expected.signal)
+      }
+    }
+  }
 }
 
 pub spec fn Check.is_true(self, trial: Trial, watch: Watch) -> Bool {

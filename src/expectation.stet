@@ -129,3 +129,11 @@ pub spec fn Expectation.standing_in(self, sample: Sample) -> Standing {
   if sample.descriptors is none or may_be_awaited(sample, @signal) { return :unknown }
   if may_be_left_waiting(sample, @signal) { :waiting } else { :good }
 }
+
+// In a sample that's good or waiting, no thread lets the signal do harm or takes it from its
+// descriptor. SIGKILL and SIGSTOP are left out, as Linux lets no program set anything up for them.
+pub proof fn good_or_waiting_is_safe(expected: Expectation, sample: Sample) {
+  claim if expected.standing_in(sample) is :good | :waiting and expected.signal is not 9 | 19 {
+    every thread in sample.threads { not forecast.puts_at_risk(sample, thread, expected.signal) }
+  }
+}

@@ -1,5 +1,5 @@
 // Decides which signals deserve a warning, and what the watch comes to.
-import ./checks
+import ./checks { Grade }
 import ./forecast { Risk }
 import ./history { History, is_expected }
 import ./periods
@@ -60,6 +60,12 @@ pub spec fn had_risk(history: History, focus: SignalSet, risk: Risk) -> Bool {
   }
 }
 
+// There was a sample, and some expectation deserves this grade.
+pub spec fn has_grade(watch: Watch, grade: Grade) -> Bool {
+  not watch.history.samples.is_empty()
+    and any trial in watch.history.trials { checks.due_grade(trial, watch) == grade }
+}
+
 pub fn verdict(watch: Watch, focus: SignalSet, is_default_focus: Bool) -> Verdict {
   // Nothing is known of a signal that wasn't followed, so it would look safe.
   proved require every signal: Signal {
@@ -72,10 +78,10 @@ pub fn verdict(watch: Watch, focus: SignalSet, is_default_focus: Bool) -> Verdic
       2
     } else if had_risk(watch.history, focus, :harm)
         or had_risk(watch.history, focus, :bypass)
-        or any check in checks.all(watch) { check.grade == :failed } {
+        or has_grade(watch, :failed) {
           1
         } else if had_risk(watch.history, focus, :unclear)
-            or (any check in checks.all(watch) { check.grade == :unclear })
+            or has_grade(watch, :unclear)
             or (is_default_focus and watch.history.had_waiter())
             or (watch.ending is :killed(signal) and focus.has(signal))
             or samples.is_empty()
@@ -98,7 +104,12 @@ pub fn verdict(watch: Watch, focus: SignalSet, is_default_focus: Bool) -> Verdic
     }
   }
 
-  // Nor is it given if one of them did kill the process, whatever the samples showed.
+  // An all-clear means that every check passed.
+  claim every trial in watch.history.trials {
+    if result.exit_code == 0 { checks.due_grade(trial, watch) == :passed }
+  }
+
+  // It isn't given if a signal in focus did kill the process, whatever the samples showed.
   claim if watch.ending is :killed(signal) and focus.has(signal) { result.exit_code != 0 }
 
   if watch.ending is :failed(_) { return :failed }

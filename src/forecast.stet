@@ -182,6 +182,11 @@ pub spec fn is_read(sample: Sample, signal: Signal) -> Bool {
   sample.descriptors is some(all) and any descriptor in all { descriptor.signals.has(signal) }
 }
 
+// The thread could let the signal kill or stop the process, or take it from its descriptor.
+pub spec fn puts_at_risk(sample: Sample, thread: Thread, signal: Signal) -> Bool {
+  endangers(sample, thread, signal) or (is_read(sample, signal) and is_open_to(thread, signal))
+}
+
 // There's a descriptor, and every observed thread blocks the signal.
 pub spec fn is_reliable(sample: Sample, signal: Signal) -> Bool {
   is_read(sample, signal) and every thread in sample.threads { thread.blocked.has(signal) }

@@ -81,11 +81,16 @@ pub spec fn is_pending_in(sample: Sample, item: ThreadSignal) -> Bool {
 
 pub fn History.new(followed: SignalSet, expected: [Expectation] = []) -> History {
   claim result.followed == followed and result.samples.is_empty()
+  claim result.expectations() == expected
 
   History { followed, trials: expected.map(Trial.new) }
 }
 
+pub spec fn History.expectations(self) -> [Expectation] { @trials.map(trial => trial.expectation) }
+
 pub fn History.has_trial(self, signal: Signal) -> Bool {
+  claim result == any expected in @expectations() { expected.signal == signal }
+
   @trials.any(trial => trial.expectation.signal == signal)
 }
 
@@ -94,6 +99,7 @@ pub fn name_of(thread: Thread) -> ThreadName { ThreadName { id: thread.id, name:
 pub fn History.add(edit self, sample: Sample, start: Duration, end: Duration) {
   claim @samples == old @samples + [sample] and @followed == old @followed
   claim @passes == old @passes + [Pass { number: old @coverage.samples, start, end }]
+  claim @expectations() == (old self).expectations()
 
   pass = Pass { number: @coverage.samples, start, end }
   @samples = proof_only(@samples + [sample])

@@ -132,6 +132,14 @@ fn main() -> u8 {
       and last Options.chosen_signals returned wanted
       and (wanted is not none or not observed.history.had_waiter()))
 
+  // The watch that's judged has just the expectations that the options give, each for a signal
+  // whose windows are reported.
+  claim before findings.verdict(judged, judged_focus, _) {
+    last Options.expectations returned expected
+      and judged.history.expectations() == expected
+      and every expectation in expected { judged_focus.has(expectation.signal) }
+  }
+
   options = cli.read<Options>("sigwho") catch e { return cli.report(e) }
   chosen = options.chosen_signals()
   plan = Plan {

@@ -134,6 +134,7 @@ fn follow(
 ) -> Watch {
   claim last keep_sampling returned reason and result.ending == reason
     or (keep_sampling failed _ and result.ending is :failed(_))
+  claim result.history.expectations() == plan.expected
 
   var history = History.new(plan.followed, plan.expected)
 
@@ -155,6 +156,8 @@ fn keep_sampling(
 ) -> Ending {
   // The process is only said to have ended if the sampler found that it had.
   claim if succeeds and result == :process_ended { last Sampler.next returned :ended }
+
+  claim history.expectations() == (old history).expectations()
 
   // Each sample that's taken is recorded as it is.
   claim after Sampler.next returned :seen(_) { History.add called }
