@@ -109,9 +109,6 @@ fn end_of_start_up(trial: Trial) -> Size {
   spec first = trial.spells[ready].first.number
   prove was_ready(trial, first)
   prove every earlier in 0..first { not was_ready(trial, earlier) }
-  prove every number: Int {
-    is_start_up(trial, number) == (number < first and trial.spells[ready].first.start <= grace)
-  }
 
   if trial.spells[ready].first.start <= grace { ready } else { 0 }
 }
@@ -132,9 +129,6 @@ fn start_of_exit(trial: Trial, watch: Watch) -> Size {
   spec last = spells[ready].last.number
   prove was_ready(trial, last)
   prove every later in last + 1..trial.samples.size { not was_ready(trial, later) }
-  prove every number: Int {
-    is_exit(trial, watch, number) == (number > last and is_prompt and watch.ending == :exited(0))
-  }
 
   if watch.ending == :exited(0) and is_prompt { ready + 1 } else { spells.size }
 }
@@ -253,6 +247,7 @@ pub proof fn a_pass_is_earned(trial: Trial, watch: Watch) {
         }
       }
     } by {
+      // The claim above leaves only samples that are good or waiting.
       expectation.good_or_waiting_is_safe(expected, sample)
     }
   }

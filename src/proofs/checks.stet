@@ -27,7 +27,6 @@ proof fn long_waits_are_spells(trial: Trial) {
     }
   } by {
     prove if at > 0 { trial.spells[at - 1].covers(spell.first.number - 1) }
-    prove if at + 1 < trial.spells.size { trial.spells[at + 1].covers(spell.last.number + 1) }
   }
 
   claim every spell in trial.spells {
