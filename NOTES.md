@@ -1,7 +1,9 @@
 # Notes
 
 ## Open questions
-None.
+- **Should a check fail if the program crashes?** Today it doesn't, as the ticket has it. A program that
+  dies of SIGSEGV or exits with 7 while its handler is in place passes, and the tool exits with 0. Only
+  the report's first line tells of it.
 
 ## Rules that must always hold
 1. If a thread that was seen could let a signal kill the process, I'm told so, and that thread is named.
