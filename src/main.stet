@@ -25,10 +25,6 @@ data Options {
   output: cli.File?,           // save the report here, in place of printing it
   command: Command,
 }
-  where are_distinct(expected), "a signal is expected twice",
-    may_wait is none or not expected.is_empty(), "--may-wait needs --expect",
-    grace is none or not expected.is_empty(), "--grace needs --expect",
-    grace is none or command is :run(_, _), "--grace is only for run"
 
 type Command =
   | run(program: cli.Setting, arguments: cli.Rest)  // start a program, and watch it from then on
@@ -59,8 +55,14 @@ fn signal_named(name: SignalName) -> Signal {
   signals.parse(name) else panic("its type has checked it")
 }
 
-fn are_distinct(expected: [NameAndWay]) -> Bool {
-  Set.of(expected.map(((name, _)) => signal_named(name))).size == expected.size
+// This isn't a `where` on Options, as the compiler would then lose track of the path in --output.
+fn Options.mistake(self) -> LogLine? {
+  distinct_signals = Set.of(@expectations().map(expected => expected.signal))
+  if distinct_signals.size < @expected.size { return "a signal is expected twice" }
+  if @may_wait is not none and @expected.is_empty() { return "--may-wait needs --expect" }
+  if @grace is not none and @expected.is_empty() { return "--grace needs --expect" }
+  if @grace is not none and @command is :attach(_) { return "--grace is only for run" }
+  none
 }
 
 fn Options.expectations(self) -> List<Expectation> {
@@ -141,6 +143,8 @@ fn main() -> u8 {
   }
 
   options = cli.read<Options>("sigwho") catch e { return cli.report(e) }
+  if options.mistake() is some(mistake) { return cli.report(cli.invalid("sigwho", mistake)) }
+
   chosen = options.chosen_signals()
   plan = Plan {
     followed: chosen else SignalSet.full(),
