@@ -1,9 +1,11 @@
 # Notes
 
 ## Open questions
-- **Should a check fail if the program crashes?** Today it doesn't, as the ticket has it. A program that
-  dies of SIGSEGV or exits with 7 while its handler is in place passes, and the tool exits with 0. Only
-  the report's first line tells of it.
+- **Is a second line on sampling all right with `--short`?** The ticket asks for one line, but rule 6 says
+  that the report states what it wasn't allowed to read, and that rule wins. So if descriptors couldn't
+  be read, the full report's line on that follows. Otherwise a build log could show "passed" and no
+  window beside an exit code of 3, with no reason. The other caveats go, as the ticket says: a debugger,
+  threads that came or went, and the unseen time before the first sample and after the last.
 
 ## Rules that must always hold
 1. If a thread that was seen could let a signal kill the process, I'm told so, and that thread is named.
@@ -19,6 +21,9 @@
 9. A check passes only if the signal was seen to work, and nothing went wrong between the first and last
    samples where it did, whatever the grace.
 10. An expectation hides nothing: the rest of the report is just what `-s` would give.
+11. `--short` never changes the exit code.
+12. With `--expect`, I never get exit code 0 when the report says that my program was killed, or exited
+    with a code other than 0.
 
 ## Other rules
 - A window is dangerous if the signal can kill or stop the process, or if a thread can take it from
@@ -28,7 +33,7 @@
 - A "can miss its descriptor" window isn't said to open or close next to a sample whose descriptors
   couldn't be read.
 - Faults such as SIGSEGV, SIGKILL, SIGSTOP and the C library's signals 32 and 33 only get windows if
-  they're named with `-s`. Pending signals and descriptors are listed whatever `-s` says.
+  they're named with `-s`. The full report lists pending signals and descriptors whatever `-s` says.
 - A main thread that has exited counts as observed, with its last mask. So a descriptor isn't called
   reliable unless that mask blocks the signal too.
 - A signal that the process only blocks, as for `sigwait`, gets no windows unless it's named with `-s`.
@@ -41,16 +46,17 @@
   signal or is in `sigwait`, its other threads are judged as in any process. SIGKILL and SIGSTOP are
   shown as they'd act from outside its container.
 - SIGTSTP, SIGTTIN and SIGTTOU are shown as stopping even an orphaned group.
-- A gap runs from the start of one sample to the end of the next. The report gives the average, the
-  five longest, and the unseen time at each end. Times are rounded outward.
+- A gap runs from the start of one sample to the end of the next. The full report gives the average, the
+  five longest, and the unseen time at each end, and a short one just the longest. Times are rounded outward.
 - Signals with the same history are listed together. A window names all of its threads, and a
   timeline the first three. A thread that changes its name is listed under each.
 - A thread's times in a window run from the first sample in which it was to blame to the last. They're
   marked "on and off" if it wasn't to blame in some sample between those.
 - Real-time signals are named as glibc does, so SIGRTMIN is 34.
 - Exit code 3 means that no danger was seen, but there was no sample, descriptors couldn't be read,
-  a signal's fate depends on what `sigwait` waits for, the part on windows ends with a doubt, or a
-  check says "can't tell". An expected signal's windows count for nothing, even if `-s` names it too.
+  a signal's fate depends on what `sigwait` waits for, the part on windows or on expectations ends with
+  a doubt, or a check says "can't tell". An expected signal's windows count for nothing, even if `-s`
+  names it too.
 - A death is a doubt if the last sample had no window of any kind for its signal, even if the program
   raised it itself. With no sample, only the report's first line tells of it.
 - SIGTERM and SIGHUP end a watch as Ctrl-C does. If sampling fails partway, what was seen is still
@@ -73,4 +79,7 @@
 - A stretch that went wrong lists its threads in order of ID, and one that changed its name under each.
   It lists none if only a descriptor, or the lack of the expected outcome, made it wrong.
 - "It was never seen to work." is said if no sample was ready, and then "It killed the process." if it did.
+- "The program didn't end cleanly." comes after the last check, even if that one failed or said "It killed
+  the process." It goes by the report's first line. So it isn't said if Ctrl-C, SIGTERM or SIGHUP ended
+  the watch, even if the program died of that same signal.
 - With no sample there are no checks, so the report and the exit code are those of `-s`.
