@@ -51,6 +51,15 @@ pub fn unforeseen_killer(watch: Watch, focus: SignalSet) -> Signal? {
   if latest.value.risks.is_empty() { signal } else { none }
 }
 
+// A check is only about its own signal, so a program that crashes can pass them all.
+pub fn has_unclean_end(watch: Watch) -> Bool {
+  not watch.history.trials.is_empty() and match watch.ending {
+    :exited(code) => code != 0
+    :killed(_) => true
+    :process_ended | :time_up | :interrupted | :failed(_) => false
+  }
+}
+
 // Some sample gave one of these signals this risk, other than a signal that's expected.
 pub spec fn had_risk(history: History, focus: SignalSet, risk: Risk) -> Bool {
   any signal: Signal {
@@ -73,6 +82,7 @@ pub fn verdict(watch: Watch, focus: SignalSet, is_default_focus: Bool) -> Verdic
   }
 
   spec samples = watch.history.samples
+  spec has_checks = not watch.history.trials.is_empty()
   claim result.exit_code
     == if watch.ending is :failed(_) {
       2
@@ -84,6 +94,8 @@ pub fn verdict(watch: Watch, focus: SignalSet, is_default_focus: Bool) -> Verdic
             or has_grade(watch, :unclear)
             or (is_default_focus and watch.history.had_waiter())
             or (watch.ending is :killed(signal) and focus.has(signal))
+            or (has_checks and watch.ending is :killed(_))
+            or (has_checks and watch.ending is :exited(code) and code != 0)
             or samples.is_empty()
             or any sample in samples { sample.descriptors is none } {
               3
@@ -125,6 +137,7 @@ pub fn verdict(watch: Watch, focus: SignalSet, is_default_focus: Bool) -> Verdic
   is_blind = coverage.samples == 0 or coverage.missing_descriptors > 0
   is_in_doubt = was_seen(:unclear, history, focus)
     or results.any(check => check.grade == :unclear)
+    or has_unclean_end(watch)
     or unforeseen_killer(watch, focus) is not none
     or may_miss_awaited(watch, is_default_focus)
   if is_blind or is_in_doubt { :unclear } else { :nothing_seen }

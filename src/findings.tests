@@ -34,6 +34,17 @@ test "other signals, doubts and errors still count" {
   expect exit_code([each(open, handled)], ending: :failed("no /proc")) == 2
 }
 
+test "an unclean end turns 0 into 3, and leaves a failure as it is" {
+  ending = each(Ending.killed(9), :killed(11), :exited(1), :exited(255))
+  expect exit_code([handled], ending: ending) == 3
+  expect exit_code([handled, open, handled], ending: ending) == 1
+}
+
+test "a clean end, or one that wasn't seen, is no doubt" {
+  ending = each(Ending.exited(0), :process_ended, :time_up, :interrupted)
+  expect exit_code([handled], ending: ending) == 0
+}
+
 test "with no sample, not even a death is a danger" {
   expect exit_code([], ending: each(Ending.killed(1), :exited(0))) == 3
 }

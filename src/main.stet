@@ -134,6 +134,14 @@ fn main() -> u8 {
       and last Options.chosen_signals returned wanted
       and (wanted is not none or not observed.history.had_waiter()))
 
+  // With an expectation, there's no all-clear if the program was killed or exited with an error.
+  claim observe never called
+    or result != 0
+    or (last observe returned observed
+      and last Options.expectations returned expected
+      and (expected.is_empty()
+        or observed.ending is :exited(0) | :process_ended | :time_up | :interrupted))
+
   // The watch that's judged has just the expectations that the options give, each for a signal
   // whose windows are reported.
   claim before findings.verdict(judged, judged_focus, _) {

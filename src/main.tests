@@ -344,7 +344,8 @@ test "the grace excuses a program's start-up, and its exit with code 0" with sce
       "--grace 2s",
       7,
       1,
-      "failed, excused as start-up, went wrong, Thread 100 (gateway) can take it.",
+      "failed, excused as start-up, went wrong, Thread 100 (gateway) can take it., "
+        + "The program didn't end cleanly.",
     ),
     (
       "--grace 700ms",

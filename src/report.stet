@@ -1,5 +1,5 @@
 // Writes up a watch. `focus` is the signals whose windows and threads the user wants to know.
-import ./checks { Check }
+import ./checks
 import ./findings
 import ./forecast { Forecast, Outcome }
 import ./history { History, Sighting, ThreadSignal, Window }
@@ -20,7 +20,7 @@ pub fn text(watch: Watch, focus: SignalSet, is_default_focus: Bool = false) -> T
 
   sections = [
     heading(watch),
-    expectations(checks.all(watch)),
+    expectations(watch),
     windows(history, focus) + doubts(watch, focus, is_default_focus),
     timelines(history, focus),
     listing("Signal descriptors", history.descriptors.runs(), describe_descriptor),
@@ -49,7 +49,8 @@ fn heading(watch: Watch) -> Text {
     + "Linux may send it SIGHUP when this tool exits. Use \"run setsid PROGRAM\" to prevent that.\n"
 }
 
-fn expectations(results: [Check]) -> Text {
+fn expectations(watch: Watch) -> Text {
+  results = checks.all(watch)
   if results.is_empty() { return "" }
 
   var out = "Expectations\n"
@@ -67,6 +68,7 @@ fn expectations(results: [Check]) -> Text {
     if check.has_killed { out.add("    It killed the process.\n") }
   }
 
+  if findings.has_unclean_end(watch) { out.add("  The program didn't end cleanly.\n") }
   out
 }
 

@@ -272,8 +272,33 @@ test "a check ends by saying that the signal never worked, and then that it kill
   seen = watch_of([Sample { threads: [blocking] }], hup, [Expectation { signal: 1, way: :handler }])
   expect section(text(seen, hup), "Expectations")
     == ["  SIGHUP=handler: can't tell", "    It was never seen to work."]
-  expect section(text(Watch { ..seen, ending: :killed(1) }, hup), "Expectations")
-    == ["  SIGHUP=handler: failed", "    It was never seen to work.", "    It killed the process."]
+  expect section(text(Watch { ..seen, ending: :killed(1) }, hup), "Expectations") == [
+    "  SIGHUP=handler: failed",
+    "    It was never seen to work.",
+    "    It killed the process.",
+    "  The program didn't end cleanly.",
+  ]
+}
+
+test "an unclean end is told once, after all the checks, and leaves their verdicts alone" {
+  (ending, is_told) = each<(watch.Ending, Bool)>(
+    (:killed(11), true),
+    (:exited(1), true),
+    (:exited(255), true),
+    (:exited(0), false),
+    (:process_ended, false),
+    (:time_up, false),
+    (:interrupted, false),
+    (:failed("no /proc"), false),
+  )
+  both = SignalSet.of([1, 28])
+  seen = watch_of([Sample { threads: [blocking], descriptors: reader }], both, [
+    Expectation { signal: 1, way: :descriptor },
+    Expectation { signal: 28, way: :ignored },
+  ])
+  var lines: List<Text> = ["  SIGHUP=descriptor: passed", "  SIGWINCH=ignored: passed"]
+  if is_told { lines.push("  The program didn't end cleanly.") }
+  expect section(text(Watch { ..seen, ending }, both), "Expectations") == lines
 }
 
 test "an expectation only adds its own part, in which no name can drive the terminal" (
@@ -283,7 +308,7 @@ test "an expectation only adds its own part, in which no name can drive the term
 ) {
   chosen = SignalSet.of([1, expected.signal])
   checked = Watch { ..watch_of(samples, chosen, [expected]), ending }
-  part = expectations(checks.all(checked))
+  part = expectations(checked)
   expect part.is_empty() == samples.is_empty()
   expect part.bytes.all(byte => byte >= ' ' or byte == '\n')
 

@@ -6,9 +6,10 @@ import signal
 import sys
 
 sys.dont_write_bytecode = True
-from support import PROJECT, compile_c, section, sigwho
+from support import PROJECT, compile_c, saved_report, section, sigwho
 
 START_UP, EXIT = "excused as start-up", "excused as exit"
+UNCLEAN = "The program didn't end cleanly."
 
 
 def expectations(report):
@@ -22,10 +23,7 @@ def unexcused(report):
 
 
 def check_shell(expected, script):
-    code, output = sigwho("--expect", expected, "--grace", "5s", "-o", "report.txt", "run", "sh", "-c", script)
-    assert output == "", output
-    with open("report.txt") as report:
-        return code, report.read()
+    return saved_report("--expect", expected, "--grace", "5s", "run", "sh", "-c", script)
 
 
 def a_shell_is_excused_only_at_its_start_and_a_clean_exit():
@@ -39,7 +37,7 @@ def a_shell_is_excused_only_at_its_start_and_a_clean_exit():
 
     failure = ["SIGUSR1=handler: failed", "went wrong", "Thread (sh) can take it."]
     code, report = check_shell("USR1=handler", f"{script} 7")
-    assert code == 1 and unexcused(report) == failure and EXIT not in report, report
+    assert code == 1 and unexcused(report) == [*failure, UNCLEAN] and EXIT not in report, report
 
     script = "trap : USR1; sleep 0.5; trap - USR1; sleep 0.5; trap : USR1; sleep 0.5; exit 0"
     code, report = check_shell("USR1=handler", script)
@@ -50,6 +48,13 @@ def a_signal_that_never_works_fails():
     code, report = check_shell("WINCH=handler", "sleep 0.5; exit 0")
     lines = expectations(report)
     assert code == 1 and (lines[0], lines[-1]) == ("SIGWINCH=handler: failed", "It was never seen to work."), report
+
+
+def a_crash_or_an_error_is_a_doubt():
+    for end in ("kill -KILL $$", "ulimit -c 0; kill -SEGV $$", "exit 7"):
+        code, report = saved_report("--expect", "WINCH=ignored", "run", "sh", "-c", f"sleep 0.5; {end}")
+        assert code == 3 and f"\n  SIGWINCH=ignored: passed\n  {UNCLEAN}\n\n" in report, report
+        assert "\nOutcomes of SIGWINCH\n" in report and "\nSampling\n" in report, report
 
 
 def a_signal_expected_twice_starts_nothing():
@@ -89,7 +94,7 @@ def a_long_wait_or_a_death_fails(reloader):
 
     code, report = sigwho(*check, "run", reloader, "raise", 300)
     lines = expectations(report)
-    assert code == 1 and (lines[0], lines[-1]) == ("SIGHUP=handler: failed", "It killed the process."), report
+    assert code == 1 and [lines[0], *lines[-2:]] == ["SIGHUP=handler: failed", "It killed the process.", UNCLEAN], report
 
 
 def sigwait_never_passes_and_a_theft_fails(reloader):
@@ -106,6 +111,7 @@ def sigwait_never_passes_and_a_theft_fails(reloader):
 signal.signal(signal.SIGHUP, signal.SIG_DFL)  # in case this script is under nohup
 a_shell_is_excused_only_at_its_start_and_a_clean_exit()
 a_signal_that_never_works_fails()
+a_crash_or_an_error_is_a_doubt()
 a_signal_expected_twice_starts_nothing()
 the_demo_fails()
 the_demo_passes_once_its_thread_keeps_the_signal_blocked()

@@ -20,6 +20,14 @@ def sigwho(*arguments):
     return ran.returncode, ran.stdout
 
 
+def saved_report(*arguments):
+    """Has the tool save its report in report.txt and print nothing. Returns its exit code and that report."""
+    code, output = sigwho("-o", "report.txt", *arguments)
+    assert output == "", output
+    with open("report.txt") as report:
+        return code, report.read()
+
+
 def section(report, title):
     """Returns the lines under a heading, without their indentation."""
     assert f"\n{title}\n" in report, report
