@@ -1,5 +1,6 @@
 // Writes up a watch. `focus` is the signals whose windows and threads the user wants to know.
 import ./checks
+import ./coverage { Coverage }
 import ./findings
 import ./forecast { Forecast, Outcome }
 import ./history { History, Sighting, ThreadSignal, Window }
@@ -12,22 +13,36 @@ import ./wording
 // A timeline only gives examples of the threads. A window names them all.
 const takers_shown = 3
 
-pub fn text(watch: Watch, focus: SignalSet, is_default_focus: Bool = false) -> Text {
+const unread_caveat = "descriptors couldn't be read, and sigwait may be hidden too. Try as root"
+
+pub fn text(
+  watch: Watch,
+  focus: SignalSet,
+  is_default_focus: Bool = false,
+  is_short: Bool = false,
+) -> Text {
   history = watch.history
   if history.coverage.samples == 0 {
     return "{heading(watch)}\nNo sample could be taken, so nothing is known.\n"
   }
 
-  sections = [
+  var sections: List<Text> = [
     heading(watch),
     expectations(watch),
     windows(history, focus) + doubts(watch, focus, is_default_focus),
-    timelines(history, focus),
-    listing("Signal descriptors", history.descriptors.runs(), describe_descriptor),
-    listing("Pending for the whole process", history.pending_for_process(), signals.name),
-    listing("Pending for one thread", history.pending_for_threads(), describe_thread_signal),
-    sampling(watch),
   ]
+
+  if is_short {
+    sections.push(short_sampling(history.coverage))
+  } else {
+    sections.append([
+      timelines(history, focus),
+      listing("Signal descriptors", history.descriptors.runs(), describe_descriptor),
+      listing("Pending for the whole process", history.pending_for_process(), signals.name),
+      listing("Pending for one thread", history.pending_for_threads(), describe_thread_signal),
+      sampling(watch),
+    ])
+  }
 
   sections.filter(section => not section.is_empty()).join("\n")
 }
@@ -251,13 +266,26 @@ fn sampling(watch: Watch) -> Text {
   )
   for (count, caveat) in [
     (coverage.missing_threads, "threads came or went as they were read, so some may be missing"),
-    (
-      coverage.missing_descriptors,
-      "descriptors couldn't be read, and sigwait may be hidden too. Try as root",
-    ),
+    (coverage.missing_descriptors, unread_caveat),
     (coverage.traced, "a debugger was attached, which can hold back or drop a signal"),
   ] {
     if count > 0 { out.add("  In {wording.samples(count)}, {caveat}.\n") }
+  }
+
+  out
+}
+
+fn short_sampling(coverage: Coverage) -> Text {
+  var out = wording.samples(coverage.samples)
+  if coverage.longest_gaps.first() is some(longest) {
+    out.add(", with gaps of up to {wording.length(longest.length())} between them")
+  }
+
+  out.add(".\n")
+
+  // However short it is, a report has to say what the tool wasn't allowed to read.
+  if coverage.missing_descriptors > 0 {
+    out.add("In {wording.samples(coverage.missing_descriptors)}, {unread_caveat}.\n")
   }
 
   out

@@ -317,6 +317,89 @@ test "an expectation only adds its own part, in which no name can drive the term
   expect text(checked, chosen) == top + (if samples.is_empty() { "" } else { "\n{part}" }) + rest
 }
 
+test "a short report has the warning, the checks, the windows, the doubts and the longest gap" {
+  var history = History.new(hup, [Expectation { signal: 1, way: :descriptor, grace: 1s }])
+  history.add(Sample { threads: [open] }, 0ms, 1ms)
+  for start in [5ms, 15ms, 20ms] {
+    history.add(Sample { threads: [blocking], descriptors: reader }, start, start + 801us)
+  }
+
+  seen = Watch { ..watch_of([]), history, ending: :killed(1), ended_at: 30ms, may_get_sighup: true }
+  expect text(seen, hup, is_short: true) == """
+    Process 100 (gateway) had been killed by SIGHUP by 0.030s.
+    Linux may send it SIGHUP when this tool exits. Use "run setsid PROGRAM" to prevent that.
+
+    Expectations
+      SIGHUP=descriptor: failed
+        0.000s to 0.001s  excused as start-up
+        It killed the process.
+      The program didn't end cleanly.
+
+    Dangerous windows
+      SIGHUP can kill the process: 0.000s to 0.001s, 1 sample
+        Open from the first sample, and closed in 0.000s to 0.006s.
+        Thread 100 (gateway) leaves it unblocked, with no handler: 0.000s to 0.001s
+    SIGHUP killed the process, though no window was open for it at the last sample.
+
+    4 samples, with gaps of up to 10.9ms between them.
+
+    """
+}
+
+test "a short report of one sample gives no gap, and leaves out a debugger and missed threads" {
+  only = Sample { threads: [blocking], is_traced: true, has_missed_threads: true }
+  expect text(watch_of([only]), hup, is_short: true) == """
+    Process 100 (gateway) was watched for 0.100s, and left running.
+
+    No dangerous window was seen for SIGHUP.
+
+    1 sample.
+
+    """
+}
+
+test "a short report still says that descriptors couldn't be read" {
+  seen =
+    watch_of([Sample { threads: [blocking] }, Sample { threads: [blocking], descriptors: none }])
+  expect text(seen, hup, is_short: true).ends_with("""
+    No dangerous window was seen for SIGHUP.
+
+    2 samples, with gaps of up to 101ms between them.
+    In 1 sample, descriptors couldn't be read, and sigwait may be hidden too. Try as root.
+
+    """)
+}
+
+test "a short report is the full one down to the outcomes, and then the samples" (
+  samples: List<Sample>,
+  expected: Expectation?,
+  ending: watch.Ending,
+  may_get_sighup: Bool,
+  is_default_focus: Bool,
+) {
+  chosen = SignalSet.of([1, expected?.signal else 1])
+  checked: List<Expectation> = if expected is some(one) { [one] } else { [] }
+  seen = Watch { ..watch_of(samples, SignalSet.full(), checked), ending, may_get_sighup }
+  full = text(seen, chosen, is_default_focus)
+  short = text(seen, chosen, is_default_focus, is_short: true)
+  if samples.is_empty() {
+    expect short == full
+    return
+  }
+
+  var last_part = if samples.size == 1 {
+    "1 sample.\n"
+  } else {
+    "{samples.size} samples, with gaps of up to 101ms between them.\n"
+  }
+
+  for line in section(full, "Sampling") {
+    if line.contains("couldn't be read") { last_part.add("{line.trim()}\n") }
+  }
+
+  expect short == "{full.cut_text("\nOutcomes of SIGHUP").0}\n{last_part}"
+}
+
 // The test below reads a report as a person would, and checks it against each sample. Its model
 // works from these plain facts about two signals, and uses none of the program's rules.
 data Stance { blocks: Bool, is_pending: Bool }
