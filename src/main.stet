@@ -22,6 +22,7 @@ data Options {
   grace: Limit?,               // excuse a start-up or a clean exit that's no longer than this
   interval: Interval = 10ms,   // the pause between samples
   limit: Limit?,               // stop after this long, or after one sample if it's 0s
+  short: Bool,                 // report just the expectations, the windows and the longest gap
   output: cli.File?,           // save the report here, in place of printing it
   command: Command,
 }
@@ -37,6 +38,7 @@ Options is cli.Cli {
   grace as "--grace TIME",
   interval as "-i --interval TIME",
   limit as "--for TIME",
+  short as "--short",
   output as "-o --output FILE",
   command as "COMMAND"
 }
@@ -106,7 +108,7 @@ fn main() -> u8 {
     or result == 2
     or (last findings.verdict returned verdict and result == verdict.exit_code)
   claim before findings.verdict(judged, judged_focus, judged_as_default) {
-    last report.text(reported, reported_focus, reported_as_default) returned written
+    last report.text(reported, reported_focus, reported_as_default, _) returned written
       and identical(reported, judged)
       and reported_focus == judged_focus
       and reported_as_default == judged_as_default
@@ -164,7 +166,7 @@ fn main() -> u8 {
   seen = observe(options.command, plan) catch e { return complain("{e}") }
 
   focus = chosen else findings.default_focus(seen)
-  deliver(report.text(seen, focus, chosen is none), options.output?.path()) catch e {
+  deliver(report.text(seen, focus, chosen is none, options.short), options.output?.path()) catch e {
     return complain("couldn't write the report: {e}")
   }
 

@@ -396,3 +396,36 @@ test "a mistake in an expectation is refused, and nothing is started" with scena
     expect Exec.pid never called
   })
 }
+
+test "--short prints or saves the short report" with scenarios {
+  with_gateway(() => {
+    printed = run_command("--short --for 0s attach 100")
+    expect run_command("--short --for 0s -o report attach 100") == CommandResult { exit_code: 0 }
+
+    for report in [printed.stdout, read_file("report") else panic("it reports")] {
+      (first_line, rest) = report.cut('\n')
+      expect first_line.starts_with("Process 100 (gateway) was watched for ")
+      expect rest == "\nNo dangerous window was seen for SIGHUP.\n\n1 sample.\n"
+    }
+  })
+}
+
+test "--short leaves each exit code as it is" with scenarios {
+  (options, denied, code) = each<(Str, List<Text>, Int)>(
+    ("", [], 0),
+    ("-s TERM", [], 1),
+    ("-o nowhere/report", [], 2),
+    ("", ["/proc/100/task/100/fdinfo"], 3),
+    ("--expect HUP=descriptor", [], 0),
+    ("--expect HUP=handler", [], 1),
+    ("--expect HUP=descriptor", ["/proc/100/task/100/fdinfo"], 3),
+  )
+  with_gateway(() => {
+    scenarios.main_host().edit_disk(disk => { disk.denied = denied })
+    expect run_command("--for 1s {options} attach 100").exit_code == code
+
+    short = run_command("--short --for 1s {options} attach 100")
+    expect short.exit_code == code and not short.stdout.contains("Outcomes")
+    expect short.stdout.contains("descriptors couldn't be read") == not denied.is_empty()
+  })
+}
