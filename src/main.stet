@@ -82,6 +82,8 @@ fn Options.chosen_signals(self) -> SignalSet? {
 }
 
 fn observe(command: Command, plan: Plan) -> Watch {
+  claim if succeeds { result.history.followed == plan.followed }
+
   sockets.receive_signals([:int, :term, :hup], interrupts => match command {
     :run(program, arguments) =>
       watch.launch(exec.any_program(program.setting(), arguments.texts()), plan, interrupts)

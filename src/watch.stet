@@ -135,6 +135,7 @@ fn follow(
   claim last keep_sampling returned reason and result.ending == reason
     or (keep_sampling failed _ and result.ending is :failed(_))
   claim result.history.expectations() == plan.expected
+  claim result.history.followed == plan.followed
 
   var history = History.new(plan.followed, plan.expected)
 
@@ -158,6 +159,7 @@ fn keep_sampling(
   claim if succeeds and result == :process_ended { last Sampler.next returned :ended }
 
   claim history.expectations() == (old history).expectations()
+  claim history.followed == (old history).followed
 
   // Each sample that's taken is recorded as it is.
   claim after Sampler.next returned :seen(_) { History.add called }
