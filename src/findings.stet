@@ -124,6 +124,11 @@ pub fn verdict(watch: Watch, focus: SignalSet, is_default_focus: Bool) -> Verdic
   // It isn't given if a signal in focus did kill the process, whatever the samples showed.
   claim if watch.ending is :killed(signal) and focus.has(signal) { result.exit_code != 0 }
 
+  // With an expectation, it isn't given after any death, or an exit with an error.
+  claim if result.exit_code == 0 and not watch.history.expectations().is_empty() {
+    watch.ending is :exited(0) | :process_ended | :time_up | :interrupted
+  }
+
   if watch.ending is :failed(_) { return :failed }
 
   history = watch.history

@@ -83,6 +83,7 @@ fn Options.chosen_signals(self) -> SignalSet? {
 
 fn observe(command: Command, plan: Plan) -> Watch {
   claim if succeeds { result.history.followed == plan.followed }
+  claim if succeeds { result.history.expectations() == plan.expected }
 
   sockets.receive_signals([:int, :term, :hup], interrupts => match command {
     :run(program, arguments) =>
