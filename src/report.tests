@@ -393,11 +393,14 @@ test "a short report is the full one down to the outcomes, and then the samples"
     "{samples.size} samples, with gaps of up to 101ms between them.\n"
   }
 
-  for line in section(full, "Sampling") {
+  // The reason for a failure can be any text, even a title, so titles are looked for below it.
+  top = heading(seen)
+  rest = full.strip_prefix(top) else panic("a report begins with its heading")
+  for line in section(rest, "Sampling") {
     if line.contains("couldn't be read") { last_part.add("{line.trim()}\n") }
   }
 
-  expect short == "{full.cut_text("\nOutcomes of SIGHUP").0}\n{last_part}"
+  expect short == "{top}{rest.cut_text("\nOutcomes of SIGHUP").0}\n{last_part}"
 }
 
 // The test below reads a report as a person would, and checks it against each sample. Its model
